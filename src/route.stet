@@ -1,0 +1,74 @@
+// Where the aircraft is at each moment. It flies each leg along the shortest path, at a steady
+// speed.
+import json { Json }
+import ./spans { Span }
+import ./sphere { Arc, Point, Position }
+
+pub data Waypoint is Json { time: Moment, position: Position }
+
+// A case holds an index in the list of waypoints: the second of the two that don't make a leg.
+pub type RouteError = too_few_waypoints | out_of_order(Int) | opposite_ends(Int)
+
+pub RouteError is Shown {
+  fn text(self) -> Text {
+    match self {
+      :too_few_waypoints => "a route needs at least two waypoints"
+      :out_of_order(at) => "waypoints[{at}] isn't later than the waypoint before it"
+      :opposite_ends(at) =>
+        "waypoints[{at}] is on the opposite side of the Earth from the waypoint before it, "
+          + "so no one path is the shortest: add a waypoint between them"
+    }
+  }
+}
+
+// The flight from one waypoint to the next.
+pub data Leg {
+  span: Span,
+  arc: Arc,
+  start_nm: F64,  // The distance flown before this leg.
+}
+
+fn Leg.seconds(self) -> F64 { (@span.end - @span.start).float_seconds() }
+
+fn Leg.angle_at(self, moment: Moment) -> F64 {
+  @arc.length * ((moment - @span.start).float_seconds() / @seconds())
+}
+
+pub fn Leg.point_at(self, moment: Moment) -> Point { @arc.point_at(@angle_at(moment)) }
+
+pub type Route { pub readonly span: Span, pub readonly legs: List<Leg> }
+
+pub fn Route.new(waypoints: [Waypoint]) -> Route {
+  if waypoints.size < 2 { fail RouteError.too_few_waypoints }
+
+  var legs = List<Leg>(), start_nm = 0.0
+  for at in 1..waypoints.size {
+    from = waypoints[at - 1]
+    to = waypoints[at]
+    if to.time <= from.time { fail RouteError.out_of_order(at) }
+    arc = Arc.between(from.position.point(), to.position.point())
+      else fail RouteError.opposite_ends(at)
+    legs.push(Leg { span: Span { start: from.time, end: to.time }, arc, start_nm })
+    start_nm += sphere.to_nm(arc.length)
+  }
+
+  Route { span: Span { start: waypoints[0].time, end: waypoints[waypoints.size - 1].time }, legs }
+}
+
+// The aircraft's progress at one moment.
+pub data RoutePoint is Json {
+  time: Moment,
+  position: Position,
+  flown_nm: F64,  // The distance along the route from its first waypoint.
+}
+
+pub fn Route.progress_at(self, time: Moment) -> RoutePoint {
+  require @span.start <= time <= @span.end
+
+  leg = @legs[@legs.partition_point(leg => leg.span.end < time)]
+  RoutePoint {
+    time,
+    position: sphere.position_of(leg.point_at(time)),
+    flown_nm: leg.start_nm + sphere.to_nm(leg.angle_at(time)),
+  }
+}

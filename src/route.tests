@@ -1,0 +1,32 @@
+import ./fixtures { is_at, takeoff, waypoint }
+
+test "each leg is flown at its own steady speed" {
+  route = Route([waypoint(0h, 0.0, 0.0), waypoint(1h, 0.0, 10.0), waypoint(5h, 20.0, 10.0)])
+  expect is_at(route.progress_at(takeoff).position, 0.0, 0.0)
+  expect is_at(route.progress_at(takeoff + 30m).position, 0.0, 5.0)
+  expect is_at(route.progress_at(takeoff + 1h).position, 0.0, 10.0)
+  expect is_at(route.progress_at(takeoff + 2h).position, 5.0, 10.0)
+  expect is_at(route.progress_at(takeoff + 5h).position, 20.0, 10.0)
+  expect route.progress_at(takeoff + 2h).flown_nm.is_near(15.0 * 60.04054, 1e-3)
+}
+
+test "a leg between points at one latitude bends toward the pole" {
+  route = Route([waypoint(0h, 45.0, 135.0), waypoint(8h, 45.0, -135.0)])
+  expect route.progress_at(takeoff + 4h).position.lat.is_near(54.7356103, 1e-6)
+}
+
+test "an aircraft may hold in one place" {
+  route = Route([waypoint(0h, 30.0, 180.0), waypoint(1h, 30.0, -180.0)])
+  expect is_at(route.progress_at(takeoff + 20m).position, 30.0, 180.0)
+  expect route.progress_at(takeoff + 1h).flown_nm == 0.0
+}
+
+test "a route that can't be flown is refused" {
+  first = waypoint(1h, 10.0, 20.0)
+  expect Route([]) fails :too_few_waypoints
+  expect Route([first]) fails :too_few_waypoints
+  expect Route([first, waypoint(each(0h, 1h), 11.0, 20.0)]) fails :out_of_order(1)
+  expect Route([waypoint(0h, 9.0, 20.0), first, waypoint(9h, -10.0, -160.0)]) fails :opposite_ends(
+    2
+  )
+}
