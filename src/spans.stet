@@ -45,3 +45,63 @@ pub fn Span.without(self, take others: List<Span>) -> List<Span> {
   if from < @end { parts.push(Span { start: from, end: @end }) }
   parts
 }
+
+pub fn Span.overlap(self, other: Span) -> Span {
+  Span { start: max(@start, other.start), end: min(@end, other.end) }
+}
+
+// Says that once the answer to `holds` has changed within the span, it doesn't change back.
+pub spec fn changes_at_most_once(span: Span, holds: pure fn(Moment) -> Bool) -> Bool {
+  every early: Moment, late: Moment {
+    if span.start <= early <= late < span.end and holds(late) == holds(span.start) {
+      holds(early) == holds(span.start)
+    }
+  }
+}
+
+// Returns the part of the span where a condition holds, which may be empty. The condition has to
+// change at most once, and that moment is found to the microsecond by halving.
+pub fn Span.part_where(self, holds: pure fn(Moment) -> Bool) -> Span {
+  claim @start <= result.start and result.end <= @end
+  claim if changes_at_most_once(self, holds) {
+    every moment: Moment { result.has(moment) == (@has(moment) and holds(moment)) }
+  }
+
+  if @is_empty() { return self }
+  holds_at_first = holds(@start)
+
+  // The change comes after `before`, and no later than `after`.
+  var before = @start, after = @end - 1us
+  if holds(after) == holds_at_first {
+    return if holds_at_first { self } else { Span { start: @start, end: @start } }
+  }
+
+  while after - before > 1us {
+    invariant @start <= before < after < @end
+    invariant holds(before) == holds_at_first and holds(after) != holds_at_first
+
+    middle = before + (after - before) / 2
+    if holds(middle) == holds_at_first { before = middle } else { after = middle }
+  }
+
+  if holds_at_first { Span { start: @start, end: after } } else { Span { start: after, end: @end } }
+}
+
+// Returns the span in pieces, in order. Cuts that are outside it, or repeated, are ignored.
+pub fn Span.cut_at(self, take cuts: List<Moment>) -> List<Span> {
+  claim every moment: Moment { covers(result, moment) == @has(moment) }
+
+  cuts.sort_by_int(cut => cut.micros())
+  var pieces = List<Span>(), from = @start
+  for cut in cuts {
+    invariant from == @start or @start < from < @end
+    invariant every moment: Moment { covers(pieces, moment) == (@start <= moment < from) }
+
+    if from < cut < @end {
+      pieces.push(Span { start: from, end: cut })
+      from = cut
+    }
+  }
+
+  pieces + [Span { start: from, end: @end }]
+}

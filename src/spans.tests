@@ -33,3 +33,22 @@ test "what's left is what a look at every moment finds" (
 
   expect span(whole.0, whole.1).without(others.map(((start, end)) => span(start, end))) == expected
 }
+
+test "a condition's change is found, wherever it is" {
+  change = each(-1..12)
+  since = span(0, 10).part_where(at => at >= moment(change))
+  until = span(0, 10).part_where(at => at < moment(change))
+  for tick in -2..13 {
+    expect since.has(moment(tick)) == (0 <= tick < 10 and tick >= change)
+    expect until.has(moment(tick)) == (0 <= tick < 10 and tick < change)
+  }
+}
+
+test "a change is found to the microsecond in thousands of years" {
+  expect span(-(1 << 58), 1 << 58).part_where(at => at > moment(7)) == span(8, 1 << 58)
+}
+
+test "a span is cut only inside itself, and once at each moment" {
+  cuts = [7, 0, 3, 10, 7, 15, -2].map(tick => moment(tick))
+  expect span(0, 10).cut_at(cuts) == [span(0, 3), span(3, 7), span(7, 10)]
+}
