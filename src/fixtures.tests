@@ -1,4 +1,5 @@
 // Short ways to write the parts of a plan, for the other tests.
+import ./diversion { Airport, Limits, Positive }
 import ./route { Waypoint }
 import ./sphere { Latitude, Longitude, Position }
 
@@ -10,4 +11,16 @@ pub fn waypoint(after: Duration, lat: Latitude, lon: Longitude) -> Waypoint {
 
 pub fn is_at(position: Position, lat: F64, lon: F64) -> Bool {
   position.lat.is_near(lat, 1e-8) and position.lon.is_near(lon, 1e-8)
+}
+
+// The length of a degree of a great circle.
+pub const degree_nm = 6_371_008.8 / 1852.0 * 3.141592653589793 / 180.0
+
+pub fn airport(lat: Latitude, lon: Longitude) -> Airport {
+  Airport { name: "test", position: Position { lat, lon } }
+}
+
+// Limits in which only the distance matters, with a diversion that flies a degree in 12 minutes.
+pub fn reaching(degrees: Positive) -> Limits {
+  Limits { speed_knots: 5.0 * degree_nm, max_distance_nm: degrees * degree_nm, max_minutes: 1e6 }
 }

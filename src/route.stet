@@ -1,6 +1,7 @@
 // Where the aircraft is at each moment. It flies each leg along the shortest path, at a steady
 // speed.
 import json { Json }
+import math { tau }
 import ./spans { Span }
 import ./sphere { Arc, Point, Position }
 
@@ -35,6 +36,15 @@ fn Leg.angle_at(self, moment: Moment) -> F64 {
 }
 
 pub fn Leg.point_at(self, moment: Moment) -> Point { @arc.point_at(@angle_at(moment)) }
+
+// Returns the first moment at which the aircraft has passed `angle`, or none if the leg ends
+// sooner. Angles that are a full turn apart are the same place.
+pub fn Leg.time_past(self, angle: F64) -> Moment? {
+  along = angle.floor_mod(tau)
+  if along >= @arc.length { return none }
+  micros = F64((@span.end - @span.start).micros()) * (along / @arc.length)
+  @span.start + (micros.ceil().to_int() else panic("it's part of a duration")) * 1us
+}
 
 pub type Route { pub readonly span: Span, pub readonly legs: List<Leg> }
 

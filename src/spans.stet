@@ -46,6 +46,9 @@ pub fn Span.without(self, take others: List<Span>) -> List<Span> {
   parts
 }
 
+// Returns the parts of the span that are in any of `others`, joined up into as few as can be.
+pub fn Span.shared_with(self, take others: List<Span>) -> List<Span> { @without(@without(others)) }
+
 pub fn Span.overlap(self, other: Span) -> Span {
   Span { start: max(@start, other.start), end: min(@end, other.end) }
 }

@@ -1,0 +1,93 @@
+import ./fixtures { airport, degree_nm, is_at, reaching, takeoff, waypoint }
+
+// East along the equator from 0 to 20 degrees, at a degree every 6 minutes.
+const eastbound: List<Waypoint> = [waypoint(0h, 0.0, 0.0), waypoint(2h, 0.0, 20.0)]
+
+// Returns each gap's start and end, as times since takeoff.
+fn gaps(waypoints: [Waypoint], airports: [Airport], limits: Limits) -> List<(Duration, Duration)> {
+  find_gaps(Plan { limits, waypoints, airports })
+    .map(gap => (gap.start.time - takeoff, gap.end.time - takeoff))
+}
+
+test "a gap runs from just past one airport's limit to the next one's" {
+  airports = [airport(0.0, 0.0), airport(0.0, 20.0)]
+  [gap] = find_gaps(Plan { limits: reaching(7.0), waypoints: eastbound, airports })
+    else panic("expected one gap")
+  expect gap.start.time == takeoff + 42m + 1us and gap.duration() == 36m - 1us
+  expect is_at(gap.start.position, 0.0, 7.0) and is_at(gap.end.position, 0.0, 13.0)
+  expect gap.length_nm().is_near(6.0 * degree_nm, 1e-6)
+}
+
+test "the tighter of the two limits decides" {
+  airports = [airport(0.0, 0.0)]
+  expect gaps(eastbound, airports, Limits { ..reaching(7.0), max_minutes: 60.0 })
+    == [(30m + 1us, 2h)]
+  expect gaps(eastbound, airports, Limits { ..reaching(7.0), max_minutes: 90.0 })
+    == [(42m + 1us, 2h)]
+}
+
+test "an airport beside the route covers the stretch that spherical trigonometry gives" {
+  // cos 60 = cos 45 * cos 45, so the limit is crossed 45 degrees either side of the airport.
+  route = [waypoint(0h, 0.0, -60.0), waypoint(12h, 0.0, 60.0)]
+  expect gaps(route, [airport(each(45.0, -45.0), 0.0)], reaching(60.0))
+    == [(0h, 90m), (630m + 1us, 12h)]
+}
+
+test "a gap of a few millimeters between two covered waypoints is found" {
+  airports = [airport(0.0, 0.0), airport(0.0, 20.0)]
+  expect gaps(eastbound, airports, reaching(10.0 - 1e-8)) == [(1h - 3us, 1h + 4us)]
+}
+
+test "limits that just meet leave no gap" {
+  expect gaps(eastbound, [airport(0.0, 0.0), airport(0.0, 20.0)], reaching(10.0)) == []
+}
+
+test "a route that runs exactly along a limit is covered" {
+  expect gaps(eastbound, [airport(90.0, 0.0)], reaching(90.0)) == []
+  hold = [waypoint(0h, 20.0, 5.0), waypoint(1h, 20.0, 5.0)]
+  expect gaps(hold, [airport(27.0, 5.0)], reaching(7.0)) == []
+  expect gaps(hold, [airport(27.0, 5.0)], reaching(6.999_999_999)) == [(0h, 1h)]
+}
+
+test "a route that grazes a limit from outside is covered for that instant" {
+  [before, after] =
+    gaps(eastbound, [airport(5.0, 10.0)], reaching(5.0)) else panic("expected two gaps")
+  expect before.0 == 0h and 1h - 5ms < before.1 <= 1h
+  expect after.1 == 2h and 1h < after.0 < 1h + 5ms
+  expect gaps(eastbound, [airport(5.0, 10.0)], reaching(4.999_999_999)) == [(0h, 2h)]
+}
+
+test "a reach of more than half the Earth leaves a gap only on the far side" {
+  expect gaps(eastbound, [airport(0.0, -170.0)], reaching(179.0)) == [(54m + 1us, 66m)]
+  expect gaps(eastbound, [airport(0.0, -170.0)], reaching(each(180.0, 400.0))) == []
+}
+
+test "a gap through several waypoints is listed once" {
+  route = [
+    waypoint(0h, 0.0, 0.0),
+    waypoint(1h, 0.0, 10.0),
+    waypoint(2h, 0.0, 10.0),
+    waypoint(3h, 10.0, 10.0),
+  ]
+  expect gaps(route, [airport(0.0, 0.0), airport(10.0, 10.0)], reaching(2.0)) == [(12m + 1us, 168m)]
+  expect gaps(route, [], reaching(2.0)) == [(0h, 3h)]
+}
+
+test "the antimeridian neither hides a gap nor cuts it in two" {
+  airports = [airport(0.0, 170.0), airport(0.0, -170.0)]
+  first = waypoint(0h, 0.0, 170.0)
+  last = waypoint(2h, 0.0, -170.0)
+  by_way_of_it = [first, waypoint(1h, 0.0, each(180.0, -180.0)), last]
+  expect gaps([first, last], airports, reaching(7.0)) == [(42m + 1us, 78m)]
+  expect gaps(by_way_of_it, airports, reaching(7.0)) == [(42m + 1us, 78m)]
+}
+
+test "an airport covers the route on the other side of the antimeridian" {
+  route = [waypoint(0h, 50.0, 176.0), waypoint(1h, 51.0, -176.0)]
+  expect gaps(route, [airport(52.0, each(179.0, 180.0, -180.0, -179.0))], reaching(4.0)) == []
+}
+
+test "waypoints that aren't a route are refused, and not reported as covered" {
+  expect gaps([], [airport(0.0, 0.0)], reaching(7.0)) fails :too_few_waypoints
+  expect gaps(eastbound.reversed(), [airport(0.0, 0.0)], reaching(30.0)) fails :out_of_order(1)
+}
