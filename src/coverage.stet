@@ -10,6 +10,7 @@ pub type Waypoint = route.Waypoint
 pub type RoutePoint = route.RoutePoint
 pub type RouteError = route.RouteError
 pub type Airport = diversion.Airport
+pub type Closure = diversion.Closure
 pub type Limits = diversion.Limits
 
 pub data Plan is Json { limits: Limits, waypoints: List<Waypoint>, airports: List<Airport> }

@@ -1,4 +1,4 @@
-import ./fixtures { airport, degree_nm, is_at, reaching, takeoff, waypoint }
+import ./fixtures { airport, closed, degree_nm, is_at, reaching, takeoff, waypoint }
 
 // East along the equator from 0 to 20 degrees, at a degree every 6 minutes.
 const eastbound: List<Waypoint> = [waypoint(0h, 0.0, 0.0), waypoint(2h, 0.0, 20.0)]
@@ -90,4 +90,81 @@ test "an airport covers the route on the other side of the antimeridian" {
 test "waypoints that aren't a route are refused, and not reported as covered" {
   expect gaps([], [airport(0.0, 0.0)], reaching(7.0)) fails :too_few_waypoints
   expect gaps(eastbound.reversed(), [airport(0.0, 0.0)], reaching(30.0)) fails :out_of_order(1)
+}
+
+test "a closure starts a gap mid-leg, before the airport has closed" {
+  // Diverting back after t minutes takes 2t more.
+  expect gaps(eastbound, [airport(0.0, 0.0, [closed(90m, 3h)])], reaching(30.0)) == [(30m, 1h)]
+}
+
+test "a closure that's over by the time of arrival makes no gap" {
+  expect gaps(eastbound, [airport(0.0, 20.0, [closed(-1h, 2h)])], reaching(30.0)) == []
+}
+
+test "one closure blocks a stretch on the way to an airport, and another past it" {
+  // The arrival is at 120 - t minutes until the airport is overhead, and then at 3t - 120.
+  expect gaps(eastbound, [airport(0.0, 10.0, [closed(75m, 90m)])], reaching(30.0))
+    == [(30m + 1us, 45m + 1us), (65m, 70m)]
+}
+
+test "a closure that only the earliest arrivals meet makes a short gap before the closest point" {
+  // Diverting at half the cruising speed, the earliest arrival is from 1.156 degrees before the
+  // airport is abeam, which is at 53.06 minutes, and it lands at 80.78 minutes.
+  [(start, end)] = gaps(eastbound, [airport(2.0, 10.0, [closed(0h, 4848s)])], reaching(30.0))
+    else panic("expected one gap")
+  expect 52m < start < 53m and 53m + 10s < end < 54m
+  expect gaps(eastbound, [airport(2.0, 10.0, [closed(0h, 4846s)])], reaching(30.0)) == []
+}
+
+test "one closure can block three stretches of a long leg" {
+  // The arrival rises from 26 hours to 27.9, falls to 26.1, and then rises to 27.1.
+  route = [waypoint(0h, 0.0, -85.0), waypoint(17h, 0.0, 85.0)]
+  found = gaps(route, [airport(50.0, 95.0, [closed(26h + 30m, 27h + 3m)])], reaching(180.0))
+  expect found.map(((start, end)) => (start.seconds(), end.seconds()))
+    == [(1955, 4647), (31769, 39005), (57026, 60704)]
+}
+
+test "closures that overlap or touch, in any order, act as one" {
+  closures = [closed(2h, 3h), closed(90m, 100m), closed(100m, 150m), closed(2h, 130m)]
+  expect gaps(eastbound, [airport(0.0, 0.0, closures)], reaching(30.0)) == [(30m, 1h)]
+}
+
+test "an airport is closed at the moment that it closes, and open at the moment that it reopens" {
+  // Flying straight at it at the diversion speed, every diversion arrives at the same moment.
+  route = [waypoint(0h, 0.0, 0.0), waypoint(2h, 0.0, 10.0)]
+  expect gaps(route, [airport(0.0, 20.0, [closed(4h, 5h)])], reaching(30.0)) == [(0h, 2h)]
+  expect gaps(route, [airport(0.0, 20.0, [closed(3h, 4h)])], reaching(30.0)) == []
+}
+
+test "a closure of a microsecond makes a gap in a hold" {
+  hold = [waypoint(0h, 0.0, 0.0), waypoint(2h, 0.0, 0.0)]
+  expect gaps(hold, [airport(5.0, 0.0, [closed(90m, 90m + 1us)])], reaching(7.0))
+    == [(30m, 30m + 1us)]
+}
+
+test "another airport covers for one that's closed, as far as it reaches" {
+  airports = [airport(0.0, 0.0, [closed(-24h, 24h * 365 * 7000)]), airport(0.0, 20.0)]
+  expect gaps(eastbound, airports, reaching(15.0)) == [(0h, 30m)]
+}
+
+test "the most extreme limits give an answer" {
+  airports = [airport(0.0, 0.0, [closed(0h, 1h)])]
+  most = F64.max_value()
+  expect gaps(eastbound, airports, Limits {
+    speed_knots: most,
+    max_distance_nm: most,
+    max_minutes: most,
+  }) == [(0h, 1h)]
+
+  expect gaps(eastbound, airports, Limits {
+    speed_knots: 1e-300,
+    max_distance_nm: most,
+    max_minutes: most,
+  }) == [(0h, 1us)]
+
+  expect gaps(eastbound, airports, Limits {
+    speed_knots: 5e-324,
+    max_distance_nm: 5e-324,
+    max_minutes: 5e-324,
+  }) == [(0h, 2h)]
 }

@@ -1,8 +1,11 @@
-// When, during one leg, the aircraft could divert to one airport.
+// When, during one leg, the aircraft could divert to an airport.
 //
-// The distance to the airport doesn't simply rise or fall along a leg, but the places where it
-// turns have a formula. The leg is cut there. Within each piece a limit is crossed at most once, so
-// halving finds every crossing, however close together they are.
+// Two things decide that: the distance to the airport, and the time of arrival there. Neither
+// simply rises or falls along a leg. An aircraft that cruises faster than it diverts arrives sooner
+// by diverting later, so one closure can block up to three separate stretches. But the places where
+// the two turn have formulas, and the leg is cut there. Within each piece a limit, or either end of
+// a closure, is crossed at most once, so halving finds every crossing, however close together they
+// are.
 import json { Json }
 import math { pi }
 import ./route { Leg }
@@ -26,12 +29,19 @@ fn Limits.reach_nm(self) -> F64 {
   min(@max_distance_nm, @speed_knots * (@max_minutes / 60.0)) + tolerance_nm
 }
 
-pub data Airport is Json { name: Text, position: Position }
+// The airport is closed to an aircraft that arrives at `from` or later, but before `until`.
+pub data Closure is Json { from: Moment, until: Moment }
+  where from < until, "a closure has to end after it begins"
+
+// The closures may overlap, and be in any order.
+pub data Airport is Json { name: Text, position: Position, closures: List<Closure> = [] }
 
 // An airport, with its vector worked out once for all the legs.
-pub data Alternate { point: Point }
+pub data Alternate { point: Point, closures: List<Closure> }
 
-pub fn Airport.as_alternate(self) -> Alternate { Alternate { point: @position.point() } }
+pub fn Airport.as_alternate(self) -> Alternate {
+  Alternate { point: @position.point(), closures: @closures }
+}
 
 // The diversions from every point of one leg to one airport.
 data Diversion { leg: Leg, to: Point, limits: Limits }
@@ -44,10 +54,51 @@ fn Diversion.is_in_reach(self, moment: Moment) -> Bool {
   @distance_nm(moment) <= @limits.reach_nm()
 }
 
-// Returns the leg in pieces, in each of which the distance only rises or only falls.
+// When an aircraft that diverts at this moment gets there, to the nearest microsecond. A flight too
+// long for a Duration arrives at the last Moment there is, when every closure is over.
+fn Diversion.arrival(self, moment: Moment) -> Moment {
+  seconds = @distance_nm(moment) / @limits.speed_knots * 3600.0
+  moment + (Duration.from_float_seconds(seconds) else Duration.from_seconds(Int.max_value()))
+}
+
+// Returns the angles along the leg's great circle at which the distance or the arrival turns.
+fn Diversion.turning_angles(self) -> List<F64> {
+  approach = @leg.arc.approach(@to)
+  closest = approach.along
+  farthest = closest + pi
+
+  // The arrival turns where the aircraft closes on the airport at just the diversion speed. At an
+  // angle x before the closest place, with the airport h aside and d away, cos d = cos h cos x, so
+  // it closes at cos h sin x / sin d of its own speed. If that can reach `ratio`, it does so where
+  // tan x = ratio sin h / sqrt(cos² h - ratio²), and again as far past the farthest place.
+  ratio = @limits.speed_knots / @leg.speed_knots()
+  spare = approach.offset.cos().powi(2) - ratio.powi(2)
+  if spare <= 0.0 { return [closest, farthest] }
+  lead = (ratio * approach.offset.sin()).atan2(spare.sqrt())
+  [closest, farthest, closest - lead, farthest + lead]
+}
+
+// Returns the leg in pieces, in each of which the distance and the arrival each move only one way.
 fn Diversion.pieces(self) -> List<Span> {
-  closest = @leg.arc.approach(@to).along
-  @leg.span.cut_at([closest, closest + pi].filter_map(angle => @leg.time_past(angle)))
+  @leg.span.cut_at(@turning_angles().filter_map(angle => @leg.time_past(angle)))
+}
+
+// Returns the parts of one piece from which the airport is in reach, and open on arrival.
+fn Diversion.usable_in(self, piece: Span, closures: [Closure]) -> List<Span> {
+  in_reach = piece.part_where(moment => @is_in_reach(moment))
+  if in_reach.is_empty() { return [] }
+
+  first = @arrival(in_reach.start)
+  last = @arrival(in_reach.end - 1us)
+  var blocked = List<Span>()
+  for closure in closures {
+    if closure.until <= min(first, last) or closure.from > max(first, last) { continue }
+    has_closed = in_reach.part_where(moment => @arrival(moment) >= closure.from)
+    has_not_reopened = in_reach.part_where(moment => @arrival(moment) < closure.until)
+    blocked.push(has_closed.overlap(has_not_reopened))
+  }
+
+  in_reach.without(blocked)
 }
 
 // Returns when each airport is usable during the leg. The spans overlap, and are in no order.
@@ -55,9 +106,7 @@ pub fn usable_spans(leg: Leg, alternates: [Alternate], limits: Limits) -> List<S
   var usable = List<Span>()
   for alternate in alternates {
     diversion = Diversion { leg, to: alternate.point, limits }
-    for piece in diversion.pieces() {
-      usable.push(piece.part_where(moment => diversion.is_in_reach(moment)))
-    }
+    for piece in diversion.pieces() { usable += diversion.usable_in(piece, alternate.closures) }
   }
 
   usable

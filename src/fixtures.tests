@@ -1,5 +1,5 @@
 // Short ways to write the parts of a plan, for the other tests.
-import ./diversion { Airport, Limits, Positive }
+import ./diversion { Airport, Closure, Limits, Positive }
 import ./route { Waypoint }
 import ./sphere { Latitude, Longitude, Position }
 
@@ -16,8 +16,12 @@ pub fn is_at(position: Position, lat: F64, lon: F64) -> Bool {
 // The length of a degree of a great circle.
 pub const degree_nm = 6_371_008.8 / 1852.0 * 3.141592653589793 / 180.0
 
-pub fn airport(lat: Latitude, lon: Longitude) -> Airport {
-  Airport { name: "test", position: Position { lat, lon } }
+pub fn airport(lat: Latitude, lon: Longitude, closures: [Closure] = []) -> Airport {
+  Airport { name: "test", position: Position { lat, lon }, closures }
+}
+
+pub fn closed(from: Duration, until: Duration) -> Closure {
+  Closure { from: takeoff + from, until: takeoff + until }
 }
 
 // Limits in which only the distance matters, with a diversion that flies a degree in 12 minutes.

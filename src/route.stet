@@ -31,6 +31,8 @@ pub data Leg {
 
 fn Leg.seconds(self) -> F64 { (@span.end - @span.start).float_seconds() }
 
+pub fn Leg.speed_knots(self) -> F64 { sphere.to_nm(@arc.length) / @seconds() * 3600.0 }
+
 fn Leg.angle_at(self, moment: Moment) -> F64 {
   @arc.length * ((moment - @span.start).float_seconds() / @seconds())
 }
