@@ -1,0 +1,217 @@
+// Compares the library with a plain reading of the spec, on random plans. The model judges one
+// moment at a time, by the textbook formulas in latitude and longitude, and calls none of the
+// library.
+import random
+import ./coverage { Airport, Closure, Gap, Limits, Plan, Position, Waypoint, find_gaps }
+import ./fixtures { takeoff }
+
+const radius_nm = 3440.069546436285
+
+// The haversine formula.
+fn angle_apart(a: Position, b: Position) -> F64 {
+  lats = ((b.lat - a.lat) / 2.0).to_radians().sin().powi(2)
+  lons = ((b.lon - a.lon) / 2.0).to_radians().sin().powi(2)
+  haversine = lats + a.lat.to_radians().cos() * b.lat.to_radians().cos() * lons
+  2.0 * haversine.sqrt().atan2(max(1.0 - haversine, 0.0).sqrt())
+}
+
+fn bearing(from: Position, to: Position) -> F64 {
+  (a, b, east) = (from.lat.to_radians(), to.lat.to_radians(), (to.lon - from.lon).to_radians())
+  (east.sin() * b.cos()).atan2(a.cos() * b.sin() - a.sin() * b.cos() * east.cos())
+}
+
+fn wrapped(lon: F64) -> F64 { (lon + 180.0).floor_mod(360.0) - 180.0 }
+
+fn moved(from: Position, heading: F64, angle: F64) -> Position {
+  lat = from.lat.to_radians()
+  up = lat.sin() * angle.cos() + lat.cos() * angle.sin() * heading.cos()
+  out = lat.cos() * angle.cos() - lat.sin() * angle.sin() * heading.cos()
+  east = angle.sin() * heading.sin()
+  Position {
+    lat: up.atan2(out.hypot(east)).to_degrees(),
+    lon: wrapped(from.lon + east.atan2(out).to_degrees()),
+  }
+}
+
+fn position_at(waypoints: [Waypoint], moment: Moment) -> Position {
+  at = waypoints[1..].find_where(next => moment <= next.time) else panic("the flight is over")
+  (from, to) = (waypoints[at], waypoints[at + 1])
+  share = (moment - from.time).float_seconds() / (to.time - from.time).float_seconds()
+  moved(
+    from.position,
+    bearing(from.position, to.position),
+    share * angle_apart(from.position, to.position),
+  )
+}
+
+// Every distance is taken to be longer by `error_nm`.
+fn is_covered(plan: Plan, moment: Moment, error_nm: F64) -> Bool {
+  here = position_at(plan.waypoints, moment)
+  plan.airports.any(airport => {
+    nm = angle_apart(here, airport.position) * radius_nm + error_nm
+    minutes = nm / plan.limits.speed_knots * 60.0
+    arrival = moment + ((minutes * 60e6).round().to_int() else panic("too long")) * 1us
+    nm <= plan.limits.max_distance_nm
+      and minutes <= plan.limits.max_minutes
+      and not airport.closures.any(closure => closure.from <= arrival < closure.until)
+  })
+}
+
+// The library may differ from the model only where two micrometers would change the model's answer.
+fn agrees(plan: Plan, gaps: [Gap], moment: Moment) -> Bool {
+  is_in_gap = gaps.any(gap => gap.start.time <= moment < gap.end.time)
+  [0.0, -2e-6, 2e-6].any(meters => is_covered(plan, moment, meters / 1852.0) != is_in_gap)
+}
+
+fn between(edit rng: random.Rng, low: F64, high: F64) -> F64 { low + rng.float() * (high - low) }
+
+fn somewhere_near(edit rng: random.Rng, center: Position, degrees: F64) -> Position {
+  moved(
+    center,
+    between(edit rng, 0.0, 360.0).to_radians(),
+    between(edit rng, 0.0, degrees).to_radians(),
+  )
+}
+
+fn flying_time(degrees: F64, knots: F64) -> Duration {
+  Duration.from_float_seconds(degrees.to_radians() * radius_nm / knots * 3600.0)
+    else panic("too long")
+}
+
+// Where a flight begins, and roughly how many degrees its legs and diversions span.
+table Scene    | lat: F64 | lon: F64 | degrees: F64 {
+  atlantic     | 52.0     | -30.0    | 15.0
+  antimeridian | -10.0    | 179.0    | 15.0
+  arctic       | 87.0     | 100.0    | 10.0
+  local        | 40.0     | 180.0    | 0.2
+  worldwide    | 5.0      | 20.0     | 175.0
+}
+
+// Airports lie near the route, and close at about the time that it passes, so most of them matter.
+fn random_plan(scene: Scene, seed: u32) -> Plan {
+  var rng = random.new(seed)
+  var waypoints: List<Waypoint> = [
+    Waypoint { time: takeoff, position: Position { lat: scene.lat, lon: scene.lon } },
+  ]
+  for at in 0..rng.between(1, 4) {
+    from = waypoints[at]
+    position = if rng.chance(0.1) {
+      from.position
+    } else {
+      somewhere_near(edit rng, from.position, scene.degrees)
+    }
+
+    degrees = max(angle_apart(from.position, position).to_degrees(), scene.degrees / 20.0)
+    waypoints.push(Waypoint {
+      time: from.time + flying_time(degrees, between(edit rng, 300.0, 600.0)),
+      position,
+    })
+  }
+
+  speed_knots = between(edit rng, 100.0, 550.0)
+  longest = flying_time(scene.degrees, speed_knots)
+  var airports = List<Airport>()
+  for _ in 0..rng.between(1, 4) {
+    abeam = takeoff + (waypoints[waypoints.size - 1].time - takeoff) / 1000 * rng.below(1000)
+    position = somewhere_near(edit rng, position_at(waypoints, abeam), scene.degrees)
+    var closures = List<Closure>()
+    for _ in 0..rng.below(8) {
+      from = abeam + longest / 1000 * rng.between(-300, 1300)
+      closures.push(Closure { from, until: from + longest / 1000 * rng.between(1, 200) })
+    }
+
+    airports.push(Airport { name: "test", position, closures })
+  }
+
+  limits = Limits {
+    speed_knots,
+    max_distance_nm: scene.degrees * 60.0 * between(edit rng, 0.2, 1.3),
+    max_minutes: longest.float_seconds() / 60.0 * between(edit rng, 0.2, 1.3),
+  }
+
+  Plan { limits, waypoints, airports }
+}
+
+fn landing(plan: Plan) -> Moment { plan.waypoints[plan.waypoints.size - 1].time }
+
+test "a moment is in a gap just when the model finds no usable airport" (scene: Scene, seed: u32) {
+  plan = random_plan(scene, seed)
+  gaps = find_gaps(plan)
+  for step in 0..400 {
+    expect agrees(plan, gaps, takeoff + (landing(plan) - takeoff) / 400 * step)
+  }
+}
+
+fn check_edges(plan: Plan) {
+  gaps = find_gaps(plan)
+  for edge in gaps.flat_map(gap => [gap.start, gap.end]) {
+    expect angle_apart(edge.position, position_at(plan.waypoints, edge.time)) < 1e-11
+    if edge.time > takeoff { expect agrees(plan, gaps, edge.time - 1us) }
+    if edge.time < landing(plan) { expect agrees(plan, gaps, edge.time) }
+  }
+}
+
+test "each end of a gap is at the model's microsecond, and at its place" (scene: Scene, seed: u32) {
+  check_edges(random_plan(scene, seed))
+}
+
+test "an arrival a tenth of a microsecond from a closure's edge is rounded to it" {
+  check_edges(random_plan(:atlantic, 131075))
+}
+
+// Sampling seldom lands in the shortest gaps, so this makes one. It searches the model for the
+// earliest arrival from a leg, and closes the airport until a millisecond after that.
+test "a closure that barely meets the earliest arrival makes a gap" (scene: Scene, seed: u32) {
+  sample = random_plan(scene, seed)
+  waypoints = sample.waypoints[..2]
+  position = sample.airports[0].position
+  var low = takeoff, high = waypoints[1].time
+  while high - low > 1ms {
+    third = (high - low) / 3
+    sooner = arrival(waypoints, low + third, position, sample.limits)
+      < arrival(waypoints, high - third, position, sample.limits)
+    if sooner { high -= third } else { low += third }
+  }
+
+  until = arrival(waypoints, low, position, sample.limits) + 1ms
+  plan = Plan {
+    limits: Limits { ..sample.limits, max_distance_nm: 1e9, max_minutes: 1e9 },
+    waypoints,
+    airports: [
+      Airport { name: "test", position, closures: [Closure { from: until - 2ms, until }] },
+    ],
+  }
+
+  expect find_gaps(plan).any(gap => gap.start.time <= low < gap.end.time)
+  check_edges(plan)
+}
+
+fn arrival(waypoints: [Waypoint], moment: Moment, to: Position, limits: Limits) -> Moment {
+  degrees = angle_apart(position_at(waypoints, moment), to).to_degrees()
+  moment + flying_time(degrees, limits.speed_knots)
+}
+
+fn turned(position: Position, degrees: F64) -> Position {
+  Position { lat: position.lat, lon: wrapped(position.lon + degrees) }
+}
+
+test "turning the globe, to put the antimeridian anywhere on the route, changes no gap" (
+  scene: Scene,
+  seed: u32,
+  percent: u8,
+) {
+  plan = random_plan(scene, seed)
+  crossing = takeoff + (landing(plan) - takeoff) / 100 * (Int(percent) % 101)
+  degrees = 180.0 - position_at(plan.waypoints, crossing).lon
+  var moved_plan = copy plan
+  for edit each in moved_plan.waypoints { each.position = turned(each.position, degrees) }
+  for edit each in moved_plan.airports { each.position = turned(each.position, degrees) }
+
+  before = find_gaps(plan)
+  after = find_gaps(moved_plan)
+  expect after.size == before.size
+  for at, gap in before {
+    expect (after[at].start.time - gap.start.time).abs() <= 1us
+    expect (after[at].end.time - gap.end.time).abs() <= 1us
+  }
+}
