@@ -103,8 +103,10 @@ fn Diversion.usable_in(self, piece: Span, closures: [Closure]) -> List<Span> {
 
 // Returns when each airport is usable during the leg. The spans overlap, and are in no order.
 pub fn usable_spans(leg: Leg, alternates: [Alternate], limits: Limits) -> List<Span> {
+  nearby = leg.arc.surroundings(sphere.to_angle(limits.reach_nm()))
   var usable = List<Span>()
   for alternate in alternates {
+    if not nearby.has(alternate.point) { continue }
     diversion = Diversion { leg, to: alternate.point, limits }
     for piece in diversion.pieces() { usable += diversion.usable_in(piece, alternate.closures) }
   }

@@ -1,7 +1,7 @@
 // Geometry on a spherical Earth. Longitudes become vectors as they come in and are never compared
 // or subtracted, so the antimeridian and the poles are places like any other.
 import json { Json }
-import math { tau }
+import math { pi, tau }
 import vectors { Vec3, vec3 }
 
 // The Earth's mean radius, which is 6,371.0088 km.
@@ -74,4 +74,19 @@ pub fn Arc.approach(self, point: Point) -> Approach {
   y = point.dot(@forward)
   aside = point.dot(@start.cross(@forward)).abs()
   Approach { along: y.atan2(x).floor_mod(tau), offset: aside.atan2(x.hypot(y)) }
+}
+
+// A round part of the globe, which is quick to test a point against.
+pub type Cap { center: Point, least_dot: F64 }
+
+pub fn Cap.has(self, point: Point) -> Bool { @center.dot(point) >= @least_dot }
+
+// Returns a cap that holds every point within `angle` of the arc, and some that are farther.
+pub fn Arc.surroundings(self, angle: F64) -> Cap {
+  // A dot product can't tell small angles apart, so about 6 meters are added to be safe.
+  radius = @length / 2.0 + angle + 1e-6
+  Cap {
+    center: @point_at(@length / 2.0),
+    least_dot: if radius < pi { radius.cos() } else { -F64.infinity() },
+  }
 }

@@ -47,3 +47,21 @@ test "an arc ends within a micrometer of its second point" (a: Position, b: Posi
 test "any position comes back from its vector" (position: Position) {
   expect angle_between(position_of(position.point()).point(), position.point()) < 1e-14
 }
+
+type Share = F64 where 0.0 <= it <= 1.0
+
+test "an arc's surroundings hold every point that's near enough" (
+  a: Position,
+  b: Position,
+  other: Position,
+  share: Share,
+) {
+  path = Arc.between(a.point(), b.point()) else return
+  on_path = path.point_at(path.length * share)
+  expect path.surroundings(angle_between(on_path, other.point())).has(other.point())
+  expect path.surroundings(0.0).has(on_path)
+}
+
+test "an arc's surroundings leave out what's far away" {
+  expect not arc(point(0.0, 0.0), point(0.0, 10.0)).surroundings(0.1).has(point(0.0, 16.0))
+}

@@ -1,0 +1,50 @@
+#!/usr/bin/env python3
+"""Runs the built program on a plan far larger than a real one, whose gaps are known."""
+import json
+import math
+import os
+import random
+import subprocess
+from datetime import datetime, timedelta, timezone
+
+LEGS, DISTANT_AIRPORTS, CLOSURES = 10_000, 40_000, 10_000
+TAKEOFF = datetime(2027, 1, 6, tzinfo=timezone.utc)
+
+
+def at(seconds):
+    return (TAKEOFF + timedelta(seconds=seconds)).isoformat()
+
+
+def place(lat, lon):
+    return {"lat": lat, "lon": (lon + 180) % 360 - 180}
+
+
+# The route follows the equator from 130 east to 130 west, at a degree every 400 seconds.
+waypoints = [{"time": at(4 * i), "position": place(0, 130 + i / 100)} for i in range(LEGS + 1)]
+
+# An airport at every other degree reaches 0.9 degrees each way, which leaves 50 gaps of 0.2.
+degree_nm = 6_371_008.8 / 1852 * math.pi / 180
+limits = {"speed_knots": 400, "max_distance_nm": 0.9 * degree_nm, "max_minutes": 60}
+airports = [{"name": "open", "position": place(0, 130 + i)} for i in range(0, 101, 2)]
+
+# These are in reach from inside the gaps, but their many closures leave no moment open.
+closures = [{"from": at(5 * i), "until": at(5 * i + 5)} for i in range(CLOSURES)]
+for i in range(1, 100, 10):
+    airports.append({"name": "closed", "position": place(0.1, 130 + i), "closures": closures})
+
+rng = random.Random(1)
+for _ in range(DISTANT_AIRPORTS):
+    lat = rng.choice([-1, 1]) * rng.uniform(1, 90)
+    airports.append({"name": "distant", "position": place(lat, rng.uniform(-180, 180))})
+
+with open("plan.json", "w") as file:
+    json.dump({"limits": limits, "waypoints": waypoints, "airports": airports}, file)
+
+run = subprocess.run([os.environ["PROGRAM"], "--json", "plan.json"], capture_output=True, text=True)
+assert run.returncode == 1, run.stderr
+gaps = json.loads(run.stdout)["gaps"]
+assert len(gaps) == 50, len(gaps)
+for i, gap in enumerate(gaps):
+    # The aircraft is still covered at the moment when it's exactly at a limit.
+    assert datetime.fromisoformat(gap["start"]["time"]).isoformat() == at(800 * i + 360.000001), gap
+    assert datetime.fromisoformat(gap["end"]["time"]).isoformat() == at(800 * i + 440), gap
