@@ -9,7 +9,7 @@
 import json { Json }
 import math { pi }
 import ./route { Leg }
-import ./spans { Span }
+import ./spans { Span, changes_at_most_once, covers }
 import ./sphere { Point, Position }
 
 pub type Positive = F64 where it > 0.0 and it.is_finite(), "must be a finite number above 0"
@@ -83,15 +83,44 @@ fn Diversion.pieces(self) -> List<Span> {
   @leg.span.cut_at(@turning_angles().filter_map(angle => @leg.time_past(angle)))
 }
 
+// The spec's rule for one airport, at one moment.
+spec fn Diversion.is_usable(self, moment: Moment, closures: [Closure]) -> Bool {
+  @is_in_reach(moment)
+    and every closure in closures { not (closure.from <= @arrival(moment) < closure.until) }
+}
+
+// What the cuts are for: within the piece, the limit and each end of a closure are crossed at most
+// once. That rests on trigonometry in floats, so it's tested and not proved.
+spec fn Diversion.crosses_once(self, piece: Span, closures: [Closure]) -> Bool {
+  changes_at_most_once(piece, moment => @is_in_reach(moment)) and every closure in closures {
+    changes_at_most_once(piece, moment => @arrival(moment) >= closure.from)
+      and changes_at_most_once(piece, moment => @arrival(moment) < closure.until)
+  }
+}
+
 // Returns the parts of one piece from which the airport is in reach, and open on arrival.
 fn Diversion.usable_in(self, piece: Span, closures: [Closure]) -> List<Span> {
+  claim if @crosses_once(piece, closures) {
+    every moment: Moment {
+      covers(result, moment) == (piece.has(moment) and @is_usable(moment, closures))
+    }
+  }
+
   in_reach = piece.part_where(moment => @is_in_reach(moment))
   if in_reach.is_empty() { return [] }
 
   first = @arrival(in_reach.start)
   last = @arrival(in_reach.end - 1us)
   var blocked = List<Span>()
-  for closure in closures {
+  for at, closure in closures {
+    invariant if @crosses_once(piece, closures) {
+      every moment: Moment {
+        if in_reach.has(moment) {
+          covers(blocked, moment) == not @is_usable(moment, closures[..at])
+        }
+      }
+    }
+
     if closure.until <= min(first, last) or closure.from > max(first, last) { continue }
     has_closed = in_reach.part_where(moment => @arrival(moment) >= closure.from)
     has_not_reopened = in_reach.part_where(moment => @arrival(moment) < closure.until)

@@ -50,7 +50,22 @@ pub fn Leg.time_past(self, angle: F64) -> Moment? {
 
 pub type Route { pub readonly span: Span, pub readonly legs: List<Leg> }
 
+pub spec fn is_flyable(waypoints: [Waypoint]) -> Bool {
+  waypoints.size >= 2 and every at in 1..waypoints.size {
+    waypoints[at - 1].time < waypoints[at].time
+      and not sphere.are_opposite(
+        waypoints[at - 1].position.point(),
+        waypoints[at].position.point(),
+      )
+  }
+}
+
 pub fn Route.new(waypoints: [Waypoint]) -> Route {
+  claim succeeds == is_flyable(waypoints)
+  claim if succeeds {
+    result.span == Span { start: waypoints[0].time, end: waypoints[waypoints.size - 1].time }
+  }
+
   if waypoints.size < 2 { fail RouteError.too_few_waypoints }
 
   var legs = List<Leg>(), start_nm = 0.0

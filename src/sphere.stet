@@ -48,9 +48,11 @@ pub type Arc {
 // choose the path. So ends that are within about a meter of being opposite count as opposite.
 const opposite_within_nm = 1.0 / 1852.0
 
+pub fn are_opposite(a: Point, b: Point) -> Bool { to_nm(angle_between(-a, b)) < opposite_within_nm }
+
 // Returns none if the points are opposite each other. They may be the same point.
 pub fn Arc.between(start: Point, end: Point) -> Arc? {
-  if to_nm(angle_between(-start, end)) < opposite_within_nm { return none }
+  if are_opposite(start, end) { return none }
 
   // An arc of no length has no direction, and any will do.
   forward = start.cross(end).cross(start).normalize()
