@@ -1,8 +1,8 @@
 // The library's entry: finds the stretches of a flight where there's no airport to divert to.
 import json { Json }
-import ./diversion
+import ./diversion { Alternate, can_divert, geometry_holds }
 import ./route { Route }
-import ./spans { Span }
+import ./spans { Span, are_apart, covers }
 import ./sphere
 
 pub type Position = sphere.Position
@@ -23,17 +23,69 @@ pub fn Gap.duration(self) -> Duration { @end.time - @start.time }
 
 pub fn Gap.length_nm(self) -> F64 { @end.flown_nm - @start.flown_nm }
 
-// Returns every gap, in flight order. It fails with a RouteError if the waypoints aren't a route.
-pub fn find_gaps(plan: Plan) -> List<Gap> {
-  flight = Route(plan.waypoints)
-  alternates = plan.airports.map(airport => airport.as_alternate())
+fn Gap.span(self) -> Span { Span { start: @start.time, end: @end.time } }
+
+fn uncovered_spans(flight: Route, alternates: [Alternate], limits: Limits) -> List<Span> {
+  claim are_apart(result, flight.span)
+  claim if every leg in flight.legs { geometry_holds(leg, alternates, limits) } {
+    every moment: Moment {
+      covers(result, moment)
+        == (flight.span.has(moment)
+          and not any leg in flight.legs { can_divert(leg, alternates, limits, moment) })
+    }
+  }
 
   // Each leg's spans are joined up at once, so that those of every leg aren't all kept.
   var covered = List<Span>()
-  for leg in flight.legs {
-    covered += leg.span.shared_with(diversion.usable_spans(leg, alternates, plan.limits))
+  for at, leg in flight.legs {
+    invariant if every each_leg in flight.legs { geometry_holds(each_leg, alternates, limits) } {
+      every moment: Moment {
+        covers(covered, moment)
+          == any done in flight.legs[..at] { can_divert(done, alternates, limits, moment) }
+      }
+    }
+
+    covered += leg.span.shared_with(diversion.usable_spans(leg, alternates, limits))
   }
 
   flight.span.without(covered)
-    .map(span => Gap { start: flight.progress_at(span.start), end: flight.progress_at(span.end) })
+}
+
+fn Plan.alternates(self) -> List<Alternate> { @airports.map(airport => airport.as_alternate()) }
+
+// Returns every gap, in flight order. It fails with a RouteError if the waypoints aren't a route.
+pub fn find_gaps(plan: Plan) -> List<Gap> {
+  claim succeeds == route.is_flyable(plan.waypoints)
+  claim if succeeds {
+    result.map(gap => gap.span())
+      == uncovered_spans(Route(plan.waypoints), plan.alternates(), plan.limits)
+  }
+
+  // Whatever the trigonometry gives, gaps lie within the flight, in order, and never touch.
+  spec takeoff = plan.waypoints.first()?.time
+  spec landing = plan.waypoints.last()?.time
+  claim if succeeds and takeoff is some(start) and landing is some(end) {
+    are_apart(result.map(gap => gap.span()), Span { start, end })
+  }
+
+  // With no airports, no moment of the flight is reported as covered.
+  claim if succeeds
+      and plan.airports.is_empty()
+      and takeoff is some(start)
+      and landing is some(end) {
+    every moment: Moment {
+      covers(result.map(gap => gap.span()), moment) == (start <= moment < end)
+    }
+  }
+
+  flight = Route(plan.waypoints)
+  uncovered = uncovered_spans(flight, plan.alternates(), plan.limits)
+  var gaps = List<Gap>()
+  for at, span in uncovered {
+    invariant gaps.map(gap => gap.span()) == uncovered[..at]
+
+    gaps.push(Gap { start: flight.progress_at(span.start), end: flight.progress_at(span.end) })
+  }
+
+  gaps
 }

@@ -10,7 +10,7 @@ import json { Json }
 import math { pi }
 import ./route { Leg }
 import ./spans { Span, changes_at_most_once, covers }
-import ./sphere { Point, Position }
+import ./sphere { Cap, Point, Position }
 
 pub type Positive = F64 where it > 0.0 and it.is_finite(), "must be a finite number above 0"
 
@@ -130,14 +130,63 @@ fn Diversion.usable_in(self, piece: Span, closures: [Closure]) -> List<Span> {
   in_reach.without(blocked)
 }
 
+spec fn Diversion.is_well_cut(self, closures: [Closure]) -> Bool {
+  every piece in @pieces() { @crosses_once(piece, closures) }
+}
+
+fn Diversion.usable_spans(self, closures: [Closure]) -> List<Span> {
+  claim if @is_well_cut(closures) {
+    every moment: Moment {
+      covers(result, moment) == (@leg.span.has(moment) and @is_usable(moment, closures))
+    }
+  }
+
+  @pieces().flat_map(piece => @usable_in(piece, closures))
+}
+
+fn nearby(leg: Leg, limits: Limits) -> Cap {
+  leg.arc.surroundings(sphere.to_angle(limits.reach_nm()))
+}
+
+// Says that the aircraft is on this leg, and that some airport is usable.
+pub spec fn can_divert(leg: Leg, alternates: [Alternate], limits: Limits, moment: Moment) -> Bool {
+  leg.span.has(moment) and any alternate in alternates {
+    Diversion { leg, to: alternate.point, limits }.is_usable(moment, alternate.closures)
+  }
+}
+
+// All that the proofs take on trust from the trigonometry: the leg is cut in the right places for
+// each airport that's nearby, and the others are never in reach.
+pub spec fn geometry_holds(leg: Leg, alternates: [Alternate], limits: Limits) -> Bool {
+  every alternate in alternates {
+    diversion = Diversion { leg, to: alternate.point, limits }
+    if nearby(leg, limits).has(alternate.point) {
+      diversion.is_well_cut(alternate.closures)
+    } else {
+      every moment: Moment { not (leg.span.has(moment) and diversion.is_in_reach(moment)) }
+    }
+  }
+}
+
 // Returns when each airport is usable during the leg. The spans overlap, and are in no order.
 pub fn usable_spans(leg: Leg, alternates: [Alternate], limits: Limits) -> List<Span> {
-  nearby = leg.arc.surroundings(sphere.to_angle(limits.reach_nm()))
+  claim if geometry_holds(leg, alternates, limits) {
+    every moment: Moment {
+      covers(result, moment) == can_divert(leg, alternates, limits, moment)
+    }
+  }
+
+  cap = nearby(leg, limits)
   var usable = List<Span>()
-  for alternate in alternates {
-    if not nearby.has(alternate.point) { continue }
-    diversion = Diversion { leg, to: alternate.point, limits }
-    for piece in diversion.pieces() { usable += diversion.usable_in(piece, alternate.closures) }
+  for at, alternate in alternates {
+    invariant if geometry_holds(leg, alternates, limits) {
+      every moment: Moment {
+        covers(usable, moment) == can_divert(leg, alternates[..at], limits, moment)
+      }
+    }
+
+    if not cap.has(alternate.point) { continue }
+    usable += Diversion { leg, to: alternate.point, limits }.usable_spans(alternate.closures)
   }
 
   usable

@@ -66,6 +66,12 @@ pub fn Route.new(waypoints: [Waypoint]) -> Route {
     result.span == Span { start: waypoints[0].time, end: waypoints[waypoints.size - 1].time }
   }
 
+  claim if succeeds {
+    result.legs.size == waypoints.size - 1 and every at, leg in result.legs {
+      leg.span == Span { start: waypoints[at].time, end: waypoints[at + 1].time }
+    }
+  }
+
   if waypoints.size < 2 { fail RouteError.too_few_waypoints }
 
   var legs = List<Leg>(), start_nm = 0.0
