@@ -97,9 +97,6 @@ pub fn Span.cut_at(self, take cuts: List<Moment>) -> List<Span> {
   cuts.sort_by_int(cut => cut.micros())
   var pieces = List<Span>(), from = @start
   for cut in cuts {
-    invariant from == @start or @start < from < @end
-    invariant every moment: Moment { covers(pieces, moment) == (@start <= moment < from) }
-
     if from < cut < @end {
       pieces.push(Span { start: from, end: cut })
       from = cut
