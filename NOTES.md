@@ -8,11 +8,23 @@
   there at the diversion speed, from the moment that it diverts.
 
 ## Rules that must always hold
-1. I'm never told that a stretch is covered when no usable airport is within both limits, however
-   short the stretch is.
+1. I'm never told that a stretch is covered when no usable airport is within both limits, even if
+   the stretch lasts only a microsecond.
 2. I'm never shown a gap where some airport is usable.
 3. An airport counts only if it's open when I would get there, whatever it is when I turn toward it.
 4. A gap begins and ends where the route really crosses a limit or meets a closure.
 5. Crossing the antimeridian never creates or hides a gap.
 6. Each gap is listed once, whole and in flight order, even if it runs through waypoints.
 7. A plan that makes no sense is refused, and never reported as covered.
+
+## Other rules
+- Two waypoints in a row may be at the same place. The aircraft holds there, and a gap during the
+  hold has a duration but no length.
+- A leg whose ends are within a meter of being opposite each other is refused, since no one path
+  between them is the shortest.
+- A field that the plan's format doesn't have is refused, so that a misspelled `closures` can't leave
+  an airport open.
+- Closures may overlap, touch, and be in any order. One that doesn't end after it begins is refused.
+- The first and last waypoints don't count as airports unless they're also listed as airports.
+- An airport's name is a label for the planner. It needn't be unique, and isn't printed.
+- Digits of a time that are finer than a microsecond are dropped.
