@@ -160,26 +160,29 @@ test "an arrival a tenth of a microsecond from a closure's edge is rounded to it
 }
 
 // Sampling seldom lands in the shortest gaps, so this makes one. It searches the model for the
-// earliest arrival from a leg, and closes the airport until a millisecond after that.
-test "a closure that barely meets the earliest arrival makes a gap" (scene: Scene, seed: u32) {
+// earliest or the latest arrival from a leg, and closes the airport for a millisecond either side.
+test "a closure that barely meets the earliest or latest arrival makes a gap" (
+  scene: Scene,
+  seed: u32,
+  wants_earliest: Bool,
+) {
   sample = random_plan(scene, seed)
   waypoints = sample.waypoints[..2]
   position = sample.airports[0].position
   var low = takeoff, high = waypoints[1].time
   while high - low > 1ms {
     third = (high - low) / 3
-    sooner = arrival(waypoints, low + third, position, sample.limits)
+    is_rising = arrival(waypoints, low + third, position, sample.limits)
       < arrival(waypoints, high - third, position, sample.limits)
-    if sooner { high -= third } else { low += third }
+    if is_rising == wants_earliest { high -= third } else { low += third }
   }
 
-  until = arrival(waypoints, low, position, sample.limits) + 1ms
+  extreme = arrival(waypoints, low, position, sample.limits)
+  closure = Closure { from: extreme - 1ms, until: extreme + 1ms }
   plan = Plan {
     limits: Limits { ..sample.limits, max_distance_nm: 1e9, max_minutes: 1e9 },
     waypoints,
-    airports: [
-      Airport { name: "test", position, closures: [Closure { from: until - 2ms, until }] },
-    ],
+    airports: [Airport { name: "test", position, closures: [closure] }],
   }
 
   expect find_gaps(plan).any(gap => gap.start.time <= low < gap.end.time)
