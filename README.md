@@ -99,8 +99,8 @@ Proved, for every plan on which `find_gaps` returns:
 Only tested:
 - The geometry: that condition, and the positions, distances, reach and arrival times that the proofs
   take as given. It's compared with worked cases, and on random plans with a separate model, to the
-  microsecond and within two micrometers. Rounding can break the condition where a route stays within
-  nanometers of a limit or of an arrival's rounding, so there an end of a gap can be off by that stretch.
+  microsecond. Rounding can break the condition where a route stays within nanometers of a limit, or
+  arrivals stay on the edge of a closure. An end of a gap can then fall anywhere in that stretch.
 - That the antimeridian changes nothing, by examples and by turning random plans around the globe.
 - Reading plans and printing gaps, and that nothing panics.
 
