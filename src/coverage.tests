@@ -73,6 +73,18 @@ test "a gap through several waypoints is listed once" {
   expect gaps(route, [], reaching(2.0)) == [(0h, 3h)]
 }
 
+test "a gap late in a long route has its own places and distances" {
+  // Ten legs go back and forth over the same 10 degrees, and an eleventh turns south.
+  shuttle = List.filled_by(11, at => waypoint(at * 1h, 0.0, F64(at % 2) * 10.0))
+  waypoints = shuttle + [waypoint(13h, -30.0, 0.0)]
+  airports = [airport(0.0, 5.0), airport(0.0, 0.0), airport(-30.0, 0.0)]
+  [gap] =
+    find_gaps(Plan { limits: reaching(8.0), waypoints, airports }) else panic("expected one gap")
+  expect is_at(gap.start.position, -8.0, 0.0) and is_at(gap.end.position, -22.0, 0.0)
+  expect gap.start.flown_nm.is_near(108.0 * degree_nm, 1e-6)
+  expect gap.end.flown_nm.is_near(122.0 * degree_nm, 1e-6)
+}
+
 test "the antimeridian neither hides a gap nor cuts it in two" {
   airports = [airport(0.0, 170.0), airport(0.0, -170.0)]
   first = waypoint(0h, 0.0, 170.0)

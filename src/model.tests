@@ -44,6 +44,17 @@ fn position_at(waypoints: [Waypoint], moment: Moment) -> Position {
   )
 }
 
+fn flown_nm(waypoints: [Waypoint], moment: Moment) -> F64 {
+  var angle = 0.0
+  for at, to in waypoints[1..] {
+    from = waypoints[at]
+    share = (moment - from.time).float_seconds() / (to.time - from.time).float_seconds()
+    angle += share.clamp(0.0, 1.0) * angle_apart(from.position, to.position)
+  }
+
+  angle * radius_nm
+}
+
 // Every distance is taken to be longer by `error_nm`.
 fn is_covered(plan: Plan, moment: Moment, error_nm: F64) -> Bool {
   here = position_at(plan.waypoints, moment)
@@ -87,13 +98,18 @@ table Scene    | lat: F64 | lon: F64 | degrees: F64 {
   worldwide    | 5.0      | 20.0     | 175.0
 }
 
+table Style | fewest_legs: Int | most_legs: Int | most_airports: Int {
+  short     | 1                | 4              | 4
+  long      | 10               | 30             | 16
+}
+
 // Airports lie near the route, and close at about the time that it passes, so most of them matter.
-fn random_plan(scene: Scene, seed: u32) -> Plan {
+fn random_plan(scene: Scene, style: Style, seed: u32) -> Plan {
   var rng = random.new(seed)
   var waypoints: List<Waypoint> = [
     Waypoint { time: takeoff, position: Position { lat: scene.lat, lon: scene.lon } },
   ]
-  for at in 0..rng.between(1, 4) {
+  for at in 0..rng.between(style.fewest_legs, style.most_legs) {
     from = waypoints[at]
     position = if rng.chance(0.1) {
       from.position
@@ -111,7 +127,7 @@ fn random_plan(scene: Scene, seed: u32) -> Plan {
   speed_knots = between(edit rng, 100.0, 550.0)
   longest = flying_time(scene.degrees, speed_knots)
   var airports = List<Airport>()
-  for _ in 0..rng.between(1, 4) {
+  for _ in 0..rng.between(1, style.most_airports) {
     abeam = takeoff + (waypoints[waypoints.size - 1].time - takeoff) / 1000 * rng.below(1000)
     position = somewhere_near(edit rng, position_at(waypoints, abeam), scene.degrees)
     var closures = List<Closure>()
@@ -135,7 +151,7 @@ fn random_plan(scene: Scene, seed: u32) -> Plan {
 fn landing(plan: Plan) -> Moment { plan.waypoints[plan.waypoints.size - 1].time }
 
 test "a moment is in a gap just when the model finds no usable airport" (scene: Scene, seed: u32) {
-  plan = random_plan(scene, seed)
+  plan = random_plan(scene, each(Style.all), seed)
   gaps = find_gaps(plan)
   for step in 0..400 {
     expect agrees(plan, gaps, takeoff + (landing(plan) - takeoff) / 400 * step)
@@ -146,17 +162,18 @@ fn check_edges(plan: Plan) {
   gaps = find_gaps(plan)
   for edge in gaps.flat_map(gap => [gap.start, gap.end]) {
     expect angle_apart(edge.position, position_at(plan.waypoints, edge.time)) < 1e-11
+    expect edge.flown_nm.is_near(flown_nm(plan.waypoints, edge.time), 1e-8)
     if edge.time > takeoff { expect agrees(plan, gaps, edge.time - 1us) }
     if edge.time < landing(plan) { expect agrees(plan, gaps, edge.time) }
   }
 }
 
-test "each end of a gap is at the model's microsecond, and at its place" (scene: Scene, seed: u32) {
-  check_edges(random_plan(scene, seed))
+test "each end of a gap has the model's microsecond, place and distance" (scene: Scene, seed: u32) {
+  check_edges(random_plan(scene, each(Style.all), seed))
 }
 
 test "an arrival a tenth of a microsecond from a closure's edge is rounded to it" {
-  check_edges(random_plan(:atlantic, 131075))
+  check_edges(random_plan(:atlantic, :short, 131075))
 }
 
 // Sampling seldom lands in the shortest gaps, so this makes one. It searches the model for the
@@ -166,7 +183,7 @@ test "a closure that barely meets the earliest or latest arrival makes a gap" (
   seed: u32,
   wants_earliest: Bool,
 ) {
-  sample = random_plan(scene, seed)
+  sample = random_plan(scene, each(Style.all), seed)
   waypoints = sample.waypoints[..2]
   position = sample.airports[0].position
   var low = takeoff, high = waypoints[1].time
@@ -203,7 +220,7 @@ test "turning the globe, to put the antimeridian anywhere on the route, changes 
   seed: u32,
   percent: u8,
 ) {
-  plan = random_plan(scene, seed)
+  plan = random_plan(scene, each(Style.all), seed)
   crossing = takeoff + (landing(plan) - takeoff) / 100 * (Int(percent) % 101)
   degrees = 180.0 - position_at(plan.waypoints, crossing).lon
   var moved_plan = copy plan

@@ -1,4 +1,4 @@
-import ./fixtures { is_at, takeoff, waypoint }
+import ./fixtures { degree_nm, is_at, takeoff, waypoint }
 
 test "each leg is flown at its own steady speed" {
   route = Route([waypoint(0h, 0.0, 0.0), waypoint(1h, 0.0, 10.0), waypoint(5h, 20.0, 10.0)])
@@ -8,6 +8,17 @@ test "each leg is flown at its own steady speed" {
   expect is_at(route.progress_at(takeoff + 2h).position, 5.0, 10.0)
   expect is_at(route.progress_at(takeoff + 5h).position, 20.0, 10.0)
   expect route.progress_at(takeoff + 2h).flown_nm.is_near(15.0 * 60.04054, 1e-3)
+}
+
+test "the distance along the route adds up every leg before" {
+  // Twelve legs of an hour each, which are 1 degree long, then 2, and so on up to 12.
+  lons = [0.0, 1.0, 3.0, 6.0, 10.0, 15.0, 21.0, 28.0, 36.0, 45.0, 55.0, 66.0, 78.0]
+  route = Route(List.filled_by(13, at => waypoint(at * 1h, 0.0, lons[at])))
+  for at, lon in lons {
+    expect route.progress_at(takeoff + at * 1h).flown_nm.is_near(lon * degree_nm, 1e-9)
+  }
+
+  expect route.progress_at(takeoff + 11h + 15m).flown_nm.is_near(69.0 * degree_nm, 1e-9)
 }
 
 test "a leg between points at one latitude bends toward the pole" {
