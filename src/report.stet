@@ -1,6 +1,5 @@
 // The command's two ways of showing gaps: for a person, and as JSON.
 import json { Json }
-import time
 import ./coverage { Gap, RoutePoint }
 
 pub fn as_text(gaps: [Gap]) -> Text {
@@ -26,10 +25,18 @@ fn duration_text(duration: Duration) -> Text {
 }
 
 fn point_text(point: RoutePoint) -> Text {
-  when = time.Timestamp.of(point.time).format_fixed(6)
+  when = time_text(point.time)
   lat = degrees_text(point.position.lat, "N", "S")
   lon = degrees_text(point.position.lon, "E", "W")
   "{when}  {lat} {lon}  {point.flown_nm.to_fixed(3)} nm along the route"
+}
+
+// It starts from the Moment's own text, since std/time would clamp the year to 0 through 9999.
+fn time_text(time: Moment) -> Text {
+  text = "{time}"
+  (seconds, some(fraction)) =
+    text.trim_suffix("Z").cut('.') else panic("a Moment's text always has a fraction")
+  "{seconds}.{fraction.pad_end(6, '0')}Z"
 }
 
 // It's rounded first, so that a point on the equator isn't put in the south by its last bit.

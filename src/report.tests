@@ -73,3 +73,12 @@ test "the JSON's fields keep the names that other programs read" {
     """
   expect as_json(gaps[1..]).words().list().join("") == expected.words().list().join("")
 }
+
+test "a time outside the years 0 to 9999 isn't printed as another one" {
+  year_0 = Moment.from_seconds(-62_167_219_200)
+  year_10_000 = Moment.from_seconds(253_402_300_800)
+  expect point_text(point(year_0 - 1h - takeoff, 0.0, 0.0, 0.0))
+    .starts_with("-000001-12-31T23:00:00.000000Z  ")
+  expect point_text(point(year_10_000 + 20ms - takeoff, 0.0, 0.0, 0.0))
+    .starts_with("+010000-01-01T00:00:00.020000Z  ")
+}
