@@ -99,6 +99,35 @@ test "an airport covers the route on the other side of the antimeridian" {
   expect gaps(route, [airport(52.0, each(179.0, 180.0, -180.0, -179.0))], reaching(4.0)) == []
 }
 
+test "an airport on a pole covers a route over it, whatever longitudes the pole is given" {
+  pole = each(90.0, -90.0)
+  first = waypoint(0h, pole / 9.0 * 8.0, 30.0)
+  last = waypoint(2h, pole / 9.0 * 8.0, -150.0)
+  on_it = waypoint(1h, pole, each(0.0, 30.0, -77.0, 180.0))
+  airports = [airport(pole, each(0.0, 123.0, -180.0))]
+  expect gaps([first, last], airports, reaching(3.0)) == [(0h, 42m), (78m + 1us, 2h)]
+  expect gaps([first, on_it, last], airports, reaching(3.0)) == [(0h, 42m), (78m + 1us, 2h)]
+}
+
+test "two waypoints on a pole are a hold, and two on different poles are refused" {
+  hold = [waypoint(0h, -90.0, 10.0), waypoint(2h, -90.0, each(10.0, 11.0, -170.0))]
+  airports = [airport(-85.0, 60.0, [closed(90m, 100m)])]
+  expect gaps(hold, airports, reaching(5.0)) == [(30m, 40m)]
+  expect gaps([hold[0], waypoint(20h, 90.0, 10.0)], airports, reaching(5.0)) fails :opposite_ends(1)
+}
+
+test "a waypoint a hair from the one before doesn't cut a gap in two, or make one" {
+  hair = each(5e-324, 1e-160, 1e-15, 1e-12, 1e-9)
+  route = [
+    waypoint(0h, -10.0, 0.0),
+    waypoint(1h, 0.0, 0.0),
+    waypoint(1h + each(1us, 1h), hair, -hair),
+    waypoint(3h, 10.0, 0.0),
+  ]
+  expect gaps(route, [airport(-10.0, 0.0)], reaching(7.0)) == [(42m + 1us, 3h)]
+  expect gaps(route, [airport(0.0, 0.0)], reaching(10.0)) == []
+}
+
 test "waypoints that aren't a route are refused, and not reported as covered" {
   expect gaps([], [airport(0.0, 0.0)], reaching(7.0)) fails :too_few_waypoints
   expect gaps(eastbound.reversed(), [airport(0.0, 0.0)], reaching(30.0)) fails :out_of_order(1)

@@ -7,12 +7,17 @@ import ./fixtures { takeoff }
 
 const radius_nm = 3440.069546436285
 
-// The haversine formula.
-fn angle_apart(a: Position, b: Position) -> F64 {
+fn haversine(a: Position, b: Position) -> F64 {
   lats = ((b.lat - a.lat) / 2.0).to_radians().sin().powi(2)
   lons = ((b.lon - a.lon) / 2.0).to_radians().sin().powi(2)
-  haversine = lats + a.lat.to_radians().cos() * b.lat.to_radians().cos() * lons
-  2.0 * haversine.sqrt().atan2(max(1.0 - haversine, 0.0).sqrt())
+  lats + a.lat.to_radians().cos() * b.lat.to_radians().cos() * lons
+}
+
+// One minus the haversine would lose its digits from pole to pole, so that's found as the haversine
+// to the opposite point.
+fn angle_apart(a: Position, b: Position) -> F64 {
+  opposite = Position { lat: -b.lat, lon: wrapped(b.lon + 180.0) }
+  2.0 * haversine(a, b).sqrt().atan2(haversine(a, opposite).sqrt())
 }
 
 fn bearing(from: Position, to: Position) -> F64 {
@@ -94,6 +99,7 @@ table Scene    | lat: F64 | lon: F64 | degrees: F64 {
   atlantic     | 52.0     | -30.0    | 15.0
   antimeridian | -10.0    | 179.0    | 15.0
   arctic       | 87.0     | 100.0    | 10.0
+  south_pole   | -90.0    | -45.0    | 10.0
   local        | 40.0     | 180.0    | 0.2
   worldwide    | 5.0      | 20.0     | 175.0
 }
@@ -101,6 +107,21 @@ table Scene    | lat: F64 | lon: F64 | degrees: F64 {
 table Style | fewest_legs: Int | most_legs: Int | most_airports: Int {
   short     | 1                | 4              | 4
   long      | 10               | 30             | 16
+  on_poles  | 1                | 8              | 6  // Some places are exactly on a pole.
+  hairs     | 2                | 12             | 6  // Some waypoints are a hair apart.
+}
+
+// Every longitude names the same pole.
+fn nearer_pole(edit rng: random.Rng, position: Position) -> Position {
+  Position {
+    lat: if position.lat < 0.0 { -90.0 } else { 90.0 },
+    lon: between(edit rng, -180.0, 180.0),
+  }
+}
+
+// Returns a place that's from a meter away down to the last bit of a coordinate, or none of it.
+fn a_hair_from(edit rng: random.Rng, position: Position) -> Position {
+  somewhere_near(edit rng, position, 0.1.powi(rng.between(5, 16)))
 }
 
 // Airports lie near the route, and close at about the time that it passes, so most of them matter.
@@ -113,15 +134,23 @@ fn random_plan(scene: Scene, style: Style, seed: u32) -> Plan {
     from = waypoints[at]
     position = if rng.chance(0.1) {
       from.position
+    } else if style == :on_poles and rng.chance(0.4) {
+      nearer_pole(edit rng, from.position)
+    } else if style == :hairs and rng.chance(0.5) {
+      a_hair_from(edit rng, from.position)
     } else {
       somewhere_near(edit rng, from.position, scene.degrees)
     }
 
     degrees = max(angle_apart(from.position, position).to_degrees(), scene.degrees / 20.0)
-    waypoints.push(Waypoint {
-      time: from.time + flying_time(degrees, between(edit rng, 300.0, 600.0)),
-      position,
-    })
+    is_brief = style == :hairs and angle_apart(from.position, position) < 1e-6 and rng.chance(0.5)
+    duration = if is_brief {
+      rng.between(1, 3) * 1us
+    } else {
+      flying_time(degrees, between(edit rng, 300.0, 600.0))
+    }
+
+    waypoints.push(Waypoint { time: from.time + duration, position })
   }
 
   speed_knots = between(edit rng, 100.0, 550.0)
@@ -129,7 +158,15 @@ fn random_plan(scene: Scene, style: Style, seed: u32) -> Plan {
   var airports = List<Airport>()
   for _ in 0..rng.between(1, style.most_airports) {
     abeam = takeoff + (waypoints[waypoints.size - 1].time - takeoff) / 1000 * rng.below(1000)
-    position = somewhere_near(edit rng, position_at(waypoints, abeam), scene.degrees)
+    passing = position_at(waypoints, abeam)
+    position = if style == :on_poles and rng.chance(0.4) {
+      nearer_pole(edit rng, passing)
+    } else if style == :hairs and rng.chance(0.3) {
+      a_hair_from(edit rng, passing)
+    } else {
+      somewhere_near(edit rng, passing, scene.degrees)
+    }
+
     var closures = List<Closure>()
     for _ in 0..rng.below(8) {
       from = abeam + longest / 1000 * rng.between(-300, 1300)
@@ -155,6 +192,11 @@ test "a moment is in a gap just when the model finds no usable airport" (scene: 
   gaps = find_gaps(plan)
   for step in 0..400 {
     expect agrees(plan, gaps, takeoff + (landing(plan) - takeoff) / 400 * step)
+  }
+
+  // Those steps would pass over a brief leg.
+  for at, to in plan.waypoints[1..] {
+    expect agrees(plan, gaps, plan.waypoints[at].time) and agrees(plan, gaps, to.time - 1us)
   }
 }
 
