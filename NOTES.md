@@ -6,8 +6,14 @@
   widen the closures.
 - May a diverted aircraft slow down or hold until an airport reopens? Taken as no: it flies straight
   there at the diversion speed, from the moment that it diverts.
+- Should gaps be joined when what separates them is covered only by a hair? Taken as no, since the
+  spec asks for exact crossings. So a route that weaves across a limit, or whose arrivals weave
+  across a closure's edge, has a gap each time. Rounding alone can do the same, but only within 25
+  nanometers of a tolerance's edge (README.md, "On the edge"). There, rules 1, 2, 4 and 6 hold only
+  give or take that distance.
 
 ## Rules that must always hold
+A limit and an arrival are measured as README.md says, to a micrometer and a microsecond.
 1. I'm never told that a stretch is covered when no usable airport is within both limits, even if
    the stretch lasts only a microsecond.
 2. I'm never shown a gap where some airport is usable.

@@ -82,6 +82,19 @@ Each end of a gap has a `time`, a `position` and `flown_nm`, its distance along 
   meet leave no gap, and a route that grazes a limit from outside is covered for that instant.
 - An airport is closed to an arrival at exactly `from`, and open to one at exactly `until`.
 
+### On the edge
+
+A route may stay exactly on a limit, and its arrivals may stay exactly on the edge of a closure, as
+they do when it flies straight at an airport at the diversion speed. The tolerances settle both, so
+such a stretch is all covered or all one gap, on any heading and through any number of waypoints.
+
+That leaves the tolerances' own edges: a route that stays a micrometer beyond a limit, or arrivals
+that stay half a microsecond before a closure's edge. Within 25 nanometers of those, rounding
+decides, and the last bit of a coordinate is enough to change the answer. Such a stretch may be
+shown as covered, as one gap or as several. The rest of the flight isn't affected.
+
+### Speed
+
 A plan with 10,000 legs and 40,000 airports takes under a second if few airports are in reach at
 once, and about 4 seconds with a reach of 1,200 nm.
 
@@ -99,8 +112,8 @@ Proved, for every plan on which `find_gaps` returns:
 Only tested:
 - The geometry: that condition, and the positions, distances, reach and arrival times that the proofs
   take as given. It's compared with worked cases, and on random plans with a separate model, to the
-  microsecond. Rounding can break the condition where a route stays within nanometers of a limit, or
-  arrivals stay on the edge of a closure. An end of a gap can then fall anywhere in that stretch.
+  microsecond. Rounding can break the condition on a tolerance's edge.
+- All that "On the edge" says, on routes that are tilted to random places and headings.
 - That the antimeridian changes nothing, by examples and by turning random plans around the globe.
 - Reading plans and printing gaps, and that nothing panics.
 
