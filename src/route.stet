@@ -60,6 +60,28 @@ pub spec fn is_flyable(waypoints: [Waypoint]) -> Bool {
   }
 }
 
+// The shortest path from one waypoint to the next, or none if they're opposite.
+spec fn arc_after(waypoints: [Waypoint], at: Int) -> Arc? {
+  try Arc.between(
+    (try waypoints.get(at)).position.point(),
+    (try waypoints.get(at + 1)).position.point(),
+  )
+}
+
+// The length of all the legs before a waypoint.
+spec fn nm_before(waypoints: [Waypoint], at: Int) -> F64 {
+  if at <= 0 { return 0.0 }
+  nm_before(waypoints, at - 1) + sphere.to_nm(arc_after(waypoints, at - 1)?.length else 0.0)
+}
+
+// Says that the leg is the one from the waypoint at this index to the next.
+spec fn Leg.joins(self, waypoints: [Waypoint], at: Int) -> Bool {
+  0 <= at < waypoints.size - 1
+    and @span == Span { start: waypoints[at].time, end: waypoints[at + 1].time }
+    and identical(arc_after(waypoints, at), some(@arc))
+    and identical(@start_nm, nm_before(waypoints, at))
+}
+
 pub fn Route.new(waypoints: [Waypoint]) -> Route {
   claim succeeds == is_flyable(waypoints)
   claim if succeeds {
@@ -67,15 +89,17 @@ pub fn Route.new(waypoints: [Waypoint]) -> Route {
   }
 
   claim if succeeds {
-    result.legs.size == waypoints.size - 1 and every at, leg in result.legs {
-      leg.span == Span { start: waypoints[at].time, end: waypoints[at + 1].time }
-    }
+    result.legs.size == waypoints.size - 1
+      and every at, leg in result.legs { leg.joins(waypoints, at) }
   }
 
   if waypoints.size < 2 { fail RouteError.too_few_waypoints }
 
   var legs = List<Leg>(), start_nm = 0.0
   for at in 1..waypoints.size {
+    invariant legs.size == at - 1 and identical(start_nm, nm_before(waypoints, at - 1))
+    invariant every done, leg in legs { leg.joins(waypoints, done) }
+
     from = waypoints[at - 1]
     to = waypoints[at]
     if to.time <= from.time { fail RouteError.out_of_order(at) }
