@@ -68,6 +68,13 @@ pub fn find_gaps(plan: Plan) -> List<Gap> {
     are_apart(result.map(gap => gap.span()), Span { start, end })
   }
 
+  // Each end of a gap is on the leg that's being flown at its time, with every leg before counted.
+  claim if succeeds {
+    every gap in result {
+      gap.start.is_on_route(plan.waypoints) and gap.end.is_on_route(plan.waypoints)
+    }
+  }
+
   // With no airports, no moment of the flight is reported as covered.
   claim if succeeds
       and plan.airports.is_empty()
@@ -83,6 +90,9 @@ pub fn find_gaps(plan: Plan) -> List<Gap> {
   var gaps = List<Gap>()
   for at, span in uncovered {
     invariant gaps.map(gap => gap.span()) == uncovered[..at]
+    invariant every gap in gaps {
+      gap.start.is_on_route(plan.waypoints) and gap.end.is_on_route(plan.waypoints)
+    }
 
     gaps.push(Gap { start: flight.progress_at(span.start), end: flight.progress_at(span.end) })
   }

@@ -49,6 +49,11 @@ pub fn Leg.time_past(self, angle: F64) -> Moment? {
 }
 
 pub type Route { pub readonly span: Span, pub readonly legs: List<Leg> }
+  // The legs fill the flight, each beginning as the one before ends.
+  claim @legs.size > 0
+    and @legs[0].span.start == @span.start
+    and @legs[@legs.size - 1].span.end == @span.end
+  claim every at in 1..@legs.size { @legs[at - 1].span.end == @legs[at].span.start }
 
 pub spec fn is_flyable(waypoints: [Waypoint]) -> Bool {
   waypoints.size >= 2 and every at in 1..waypoints.size {
@@ -119,8 +124,27 @@ pub data RoutePoint is Json {
   flown_nm: F64,  // The distance along the route from its first waypoint.
 }
 
+// Says that the point's time is in `span`, and that the same share of `arc` has been flown by then.
+spec fn RoutePoint.is_along(self, span: Span, arc: Arc, start_nm: F64) -> Bool {
+  share = (@time - span.start).float_seconds() / (span.end - span.start).float_seconds()
+  span.start <= @time <= span.end
+    and identical(@position, sphere.position_of(arc.point_at(arc.length * share)))
+    and identical(@flown_nm, start_nm + sphere.to_nm(arc.length * share))
+}
+
+// Says that the point has the place and the distance that the waypoints give for its time.
+pub spec fn RoutePoint.is_on_route(self, waypoints: [Waypoint]) -> Bool {
+  any at in 0..waypoints.size - 1 {
+    span = Span { start: waypoints[at].time, end: waypoints[at + 1].time }
+    arc_after(waypoints, at) is some(arc) and @is_along(span, arc, nm_before(waypoints, at))
+  }
+}
+
 pub fn Route.progress_at(self, time: Moment) -> RoutePoint {
   require @span.start <= time <= @span.end
+
+  claim result.time == time
+  claim any leg in @legs { result.is_along(leg.span, leg.arc, leg.start_nm) }
 
   leg = @legs[@legs.partition_point(leg => leg.span.end < time)]
   RoutePoint {
