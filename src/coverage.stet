@@ -51,7 +51,15 @@ fn uncovered_spans(flight: Route, alternates: [Alternate], limits: Limits) -> Li
   flight.span.without(covered)
 }
 
-fn Plan.alternates(self) -> List<Alternate> { @airports.map(airport => airport.as_alternate()) }
+fn Plan.alternates(self) -> List<Alternate> {
+  // No airport is lost or made up, and each keeps its place and all of its closures.
+  claim result.size == @airports.size and every at, airport in @airports {
+    identical(result[at].point, airport.position.point())
+      and result[at].closures == airport.closures
+  }
+
+  @airports.map(airport => airport.as_alternate())
+}
 
 // Returns every gap, in flight order. It fails with a RouteError if the waypoints aren't a route.
 pub fn find_gaps(plan: Plan) -> List<Gap> {

@@ -26,7 +26,7 @@ const tolerance_nm = 1e-6 / 1852.0
 
 // The farthest that an airport can be and meet both limits.
 fn Limits.reach_nm(self) -> F64 {
-  min(@max_distance_nm, @speed_knots * (@max_minutes / 60.0)) + tolerance_nm
+  min(@max_distance_nm + tolerance_nm, @speed_knots * (@max_minutes / 60.0) + tolerance_nm)
 }
 
 // The airport is closed to an aircraft that arrives at `from` or later, but before `until`.
@@ -51,6 +51,14 @@ fn Diversion.distance_nm(self, moment: Moment) -> F64 {
 }
 
 fn Diversion.is_in_reach(self, moment: Moment) -> Bool {
+  // Both limits have to be met, and meeting both is enough. This doesn't use `reach_nm` or
+  // `tolerance_nm`, so that it holds them to a micrometer.
+  spec nm = @distance_nm(moment)
+  spec micrometer = 1e-6 / 1852.0
+  claim result
+    == (nm <= @limits.max_distance_nm + micrometer
+      and nm <= @limits.speed_knots * (@limits.max_minutes / 60.0) + micrometer)
+
   @distance_nm(moment) <= @limits.reach_nm()
 }
 

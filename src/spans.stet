@@ -70,6 +70,14 @@ pub fn Span.part_where(self, holds: pure fn(Moment) -> Bool) -> Span {
     every moment: Moment { result.has(moment) == (@has(moment) and holds(moment)) }
   }
 
+  // Even if rounding makes the condition flicker, the part ends only where it really changes.
+  claim if not result.is_empty() {
+    holds(result.start)
+      and holds(result.end - 1us)
+      and (result.start == @start or not holds(result.start - 1us))
+      and (result.end == @end or not holds(result.end))
+  }
+
   if @is_empty() { return self }
   holds_at_first = holds(@start)
 
