@@ -209,3 +209,17 @@ test "the most extreme limits give an answer" {
     max_minutes: 5e-324,
   }) == [(0h, 2h)]
 }
+
+// Stet's generated values go to the ends of their ranges, which realistic plans never do.
+test "any plan at all gives gaps in order, or is refused for a reason" (sample: Plan) {
+  var plan = copy sample
+  plan.waypoints.sort_by(each => each.time)
+  plan.waypoints.dedup_by(each => each.time)
+  found = find_gaps(plan) catch e {
+    expect plan.waypoints.size < 2 or e is :opposite_ends(_)
+    return
+  }
+
+  expect found.flat_map(gap => [gap.start.flown_nm, gap.end.flown_nm]).is_sorted()
+  expect found.all(gap => gap.duration() > 0s and gap.length_nm().is_finite())
+}

@@ -1,0 +1,60 @@
+// Tests `geometry_holds` directly, since the proofs take it on trust. A misplaced cut shows in the
+// gaps only if a limit or a closure falls just beside it, but here it shows for any airport.
+import random
+import ./fixtures { reaching, waypoint }
+import ./route { Route }
+
+// It's even over the globe, so most legs are long enough to have several cuts.
+fn anywhere(edit rng: random.Rng) -> Position {
+  Position { lat: (rng.float() * 2.0 - 1.0).asin().to_degrees(), lon: rng.float() * 360.0 - 180.0 }
+}
+
+// Returns moments across the span, in order. They crowd toward its ends, where the cuts are.
+fn moments_in(span: Span) -> List<Moment> {
+  length = span.end - 1us - span.start
+  List
+    .filled_by(25, i => length / (1 << i))
+    .flat_map(part => [span.start + part, span.end - 1us - part])
+    .sorted()
+}
+
+fn moves_one_way(values: [F64], rounding: F64) -> Bool {
+  steps = List.filled_by(values.size - 1, at => values[at + 1] - values[at])
+  steps.all(step => step >= -rounding) or steps.all(step => step <= rounding)
+}
+
+test "between two cuts, the distance and the arrival each move only one way" (seed: u32) {
+  var rng = random.new(seed)
+  (from, to) = (anywhere(edit rng), anywhere(edit rng))
+  leg = Route([waypoint(0h, from.lat, from.lon), waypoint(10h, to.lat, to.lon)]).legs[0]
+  ratio = each(0.01, 0.3, 0.7, 0.99, 1.0, 1.5)
+  limits = Limits { ..reaching(180.0), speed_knots: leg.speed_knots() * ratio }
+  diversion = Diversion { leg, to: anywhere(edit rng).point(), limits }
+  for piece in diversion.pieces() {
+    moments = moments_in(piece)
+    expect moves_one_way(moments.map(at => diversion.distance_nm(at) * 1852.0), 25e-9)
+    expect moves_one_way(
+      moments.map(at => F64((diversion.arrival(at) - piece.start).micros())),
+      1.0,
+    )
+  }
+}
+
+test "an airport that's just in reach from any moment of a leg isn't skipped" (seed: u32) {
+  var rng = random.new(seed)
+  (from, to) = (anywhere(edit rng), anywhere(edit rng))
+  leg = Route([waypoint(0h, from.lat, from.lon), waypoint(10h, to.lat, to.lon)]).legs[0]
+
+  // The hardest ones are straight ahead of the leg, or straight behind it.
+  beyond = each(1e-9, 1e-3, rng.float())
+  point = each(
+    anywhere(edit rng).point(),
+    leg.arc.point_at(-beyond),
+    leg.arc.point_at(leg.arc.length + beyond),
+  )
+  for moment in moments_in(leg.span) {
+    nm = sphere.to_nm(sphere.angle_between(leg.point_at(moment), point))
+    expect nearby(leg, Limits { speed_knots: 400.0, max_distance_nm: nm, max_minutes: 1e6 })
+      .has(point)
+  }
+}
