@@ -74,9 +74,66 @@ test "a number that's out of range is refused" with scenarios {
   })
 }
 
+test "a coordinate that's barely out of range is refused, at either end" with scenarios {
+  sign = each("", "-")
+  with_tool(() => {
+    expect_refusal(
+      `"lat": 0`,
+      "\"lat\": {sign}90.000001",
+      `"waypoints[0].position.lat": must be from -90 to 90`,
+    )
+    expect_refusal(
+      "-166",
+      "{sign}180.000001",
+      `"waypoints[1].position.lon": must be from -180 to 180`,
+    )
+  })
+}
+
+test "no limit may be zero, negative, infinite or not a number" with scenarios {
+  (field, value) =
+    each(("speed_knots", "300.20270041450567"), ("max_distance_nm", "2000"), ("max_minutes", "300"))
+  with_tool(() => {
+    for wrong in ["0", "-1", `"Infinity"`, `"NaN"`] {
+      expect_refusal(
+        "\"{field}\": {value}",
+        "\"{field}\": {wrong}",
+        "\"limits.{field}\": must be a finite number above 0",
+      )
+    }
+  })
+}
+
+test "closures can't be lost to a repeated field or a null" with scenarios {
+  with_tool(() => {
+    expect_refusal(
+      `+01:00"}]`,
+      `+01:00"}], "closures": []`,
+      `"airports[0].closures": appears twice`,
+    )
+    expect_refusal(
+      `[{"from": "2027-01-06T11:30:00Z", "until": "2027-01-06T13:30:00+01:00"}]`,
+      "null",
+      `"airports[0].closures": is null`,
+    )
+  })
+}
+
+test "digits of a time that are finer than a microsecond are dropped" with scenarios {
+  with_tool(() => {
+    expect run_command("", input: plan.replace(":00Z", ":00.0000009Z")) == run_command("plan.json")
+  })
+}
+
 test "a missing or misspelled field is refused" with scenarios {
   with_tool(() => {
     expect_refusal(`, "max_minutes": 300`, "", `"limits.max_minutes": is needed`)
+    expect_refusal(`"name": "Base",`, "", `"airports[0].name": is needed`)
+    expect_refusal(
+      ",\n  \"airports\"{plan.cut_text(`"airports"`).1 else ""}",
+      "}",
+      `"airports": is needed`,
+    )
     expect_refusal(
       "closures",
       "closure",

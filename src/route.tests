@@ -37,7 +37,21 @@ test "a route that can't be flown is refused" {
   expect Route([]) fails :too_few_waypoints
   expect Route([first]) fails :too_few_waypoints
   expect Route([first, waypoint(each(0h, 1h), 11.0, 20.0)]) fails :out_of_order(1)
+  expect Route([first, waypoint(2h, 11.0, 20.0), waypoint(90m, 12.0, 20.0)]) fails :out_of_order(2)
   expect Route([waypoint(0h, 9.0, 20.0), first, waypoint(9h, -10.0, -160.0)]) fails :opposite_ends(
     2
   )
+}
+
+test "a leg is refused within a meter of opposite ends, and no farther" {
+  meter = 1.0 / 1852.0 / degree_nm
+  first = waypoint(0h, 10.0, 20.0)
+  expect Route([first, waypoint(20h, -10.0 + 0.99 * meter, -160.0)]) fails :opposite_ends(1)
+  expect Route([first, waypoint(20h, -10.0 + 1.01 * meter, -160.0)]) succeeds
+}
+
+test "a place is passed at the first microsecond after it, and not the last before" {
+  leg = Route([waypoint(0h, 0.0, 0.0), waypoint(10us, 0.0, 10.0)]).legs[0]
+  expect leg.time_past(each(3.1, 3.9, 363.5, -356.5).to_radians()) == takeoff + 4us
+  expect leg.time_past(each(10.1, -0.1).to_radians()) is none
 }
