@@ -9,8 +9,8 @@
 - Should gaps be joined when what separates them is covered only by a hair? Taken as no, since the
   spec asks for exact crossings. So a route that weaves across a limit, or whose arrivals weave
   across a closure's edge, has a gap each time. Rounding alone can do the same, but only within 25
-  nanometers of a tolerance's edge (README.md, "On the edge"). There, rules 1, 2, 4 and 6 hold only
-  give or take that distance.
+  nanometers of a tolerance's edge, or more on a leg of over 9,000 nm (README.md, "On the edge").
+  There, rules 1, 2, 4 and 6 hold only give or take that distance.
 
 ## Rules that must always hold
 A limit and an arrival are measured as README.md says, to a micrometer and a microsecond.

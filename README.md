@@ -93,6 +93,10 @@ that stay half a microsecond before a closure's edge. Within 25 nanometers of th
 decides, and the last bit of a coordinate is enough to change the answer. Such a stretch may be
 shown as covered, as one gap or as several. The rest of the flight isn't affected.
 
+That's for legs of up to 9,000 nm. Between ends that are nearly opposite, the last bit of a
+coordinate moves the middle of the leg farther: by about a micrometer if they're 6 nm from opposite,
+and by millimeters if they're a meter from it.
+
 ### Speed
 
 A plan with 10,000 legs and 40,000 airports takes under a second if few airports are in reach at

@@ -60,6 +60,17 @@ test "a route along a limit is all covered or all one gap" (seed: u32, legs: Leg
     == [(0h, 2h)]
 }
 
+test "rounding decides no more than that on a leg of 9,000 nm" (seed: u32) {
+  route = [waypoint(0h, 0.0, 0.0), waypoint(30h, 0.0, 150.0)]
+  pole = airport(90.0, 0.0)
+  expect tilted_gaps(seed, route, pole, reaching(90.0 - micrometer + rounding)) == []
+  expect tilted_gaps(seed, route, pole, reaching(90.0 - micrometer - rounding)) == [(0h, 30h)]
+
+  margin = rounding / microsecond_of_diversion
+  on_time = airport(0.0, 160.0 + (margin - 0.5) * microsecond_of_diversion, [closed(32h, 33h)])
+  expect tilted_gaps(seed, route, on_time, reaching(180.0)) == [(0h, 30h)]
+}
+
 test "a route that creeps along a nearer limit is all covered or all one gap" (seed: u32) {
   // Each leg is a hold or a hair long, which is too short to leave the limit's circle.
   hair = each(0.0, 1e-14, 1e-9)
