@@ -109,17 +109,26 @@ Proved, for every plan on which `find_gaps` returns:
 - With no airports, the whole flight is a gap.
 - A route is refused just when it has under two waypoints, times that don't rise, or a leg whose ends
   are found to be opposite.
+- Each leg is the arc between its own two waypoints. Each end of a gap is on the leg that's flown at
+  its time, as far along as that time is, and its distance counts every leg before. The trigonometry
+  that makes an arc, measures it and finds a place on it is only tested.
+- Every airport is judged at its own place, with all of its closures. It's in reach just when the
+  distance found to it meets both limits, give or take a micrometer.
 - **If the geometry is right,** a microsecond is in a gap just when no airport is both in reach and
   open on arrival. "Right" means that between two cuts no limit or end of a closure is crossed twice,
-  and that an airport that's skipped as far away is never in reach.
+  and that an airport that's skipped as far away is never in reach. Rounding can break that on a
+  tolerance's edge, and this proof then says nothing about the plan.
 
 Only tested:
-- The geometry: that condition, and the positions, distances, reach and arrival times that the proofs
-  take as given. It's compared with worked cases, and on random plans with a separate model, to the
-  microsecond. Rounding can break the condition on a tolerance's edge.
-- All that "On the edge" says, on routes that are tilted to random places and headings.
+- That condition, on random legs and airports all over the globe.
+- The trigonometry: positions, distances and arrival times. Gaps are compared with worked cases, and
+  on random plans with a separate model, to the microsecond. Those plans have up to 30 legs, holds,
+  waypoints and airports exactly on a pole, and waypoints a hair apart.
+- All that "On the edge" says of legs up to 9,000 nm, on routes that are tilted to random places and
+  headings.
 - That the antimeridian changes nothing, by examples and by turning random plans around the globe.
-- Reading plans and printing gaps, and that nothing panics.
+- Reading plans, printing gaps, the exit codes, and which waypoint a refusal names.
+- That nothing panics, on plans whose numbers and times go to the ends of their ranges.
 
 Checked at run time: the ranges of coordinates and limits, and that a closure ends after it begins.
 The command refuses a plan that breaks one. A caller of the library who builds such a value panics.
