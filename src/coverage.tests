@@ -133,6 +133,12 @@ test "waypoints that aren't a route are refused, and not reported as covered" {
   expect gaps(eastbound.reversed(), [airport(0.0, 0.0)], reaching(30.0)) fails :out_of_order(1)
 }
 
+test "an ocean that's crossed in a microsecond is refused, and not reported as covered" {
+  route = [waypoint(0h, 35.77, 140.39), waypoint(1us, 21.32, -157.92)]
+  airports = [airport(35.77, 140.39), airport(21.32, -157.92)]
+  expect gaps(route, airports, reaching(15.0)) fails _
+}
+
 test "a closure starts a gap mid-leg, before the airport has closed" {
   // Diverting back after t minutes takes 2t more.
   expect gaps(eastbound, [airport(0.0, 0.0, [closed(90m, 3h)])], reaching(30.0)) == [(30m, 1h)]
