@@ -1,3 +1,4 @@
+import random
 import ./fixtures { airport, closed, degree_nm, is_at, reaching, takeoff, waypoint }
 
 // East along the equator from 0 to 20 degrees, at a degree every 6 minutes.
@@ -137,6 +138,33 @@ test "an ocean that's crossed in a microsecond is refused, and not reported as c
   route = [waypoint(0h, 35.77, 140.39), waypoint(1us, 21.32, -157.92)]
   airports = [airport(35.77, 140.39), airport(21.32, -157.92)]
   expect gaps(route, airports, reaching(15.0)) fails _
+}
+
+// This judges by place, where the claims and the model judge by time. So it sees a stretch that
+// lies between two microseconds.
+test "over 10 meters out of reach are found to within 10, whatever the leg's times" (seed: u32) {
+  var rng = random.new(seed)
+  meter = 1.0 / 1852.0 / degree_nm  // Lengths here are in degrees along the equator.
+  length = 60.0 * 0.1.pow(5.0 * rng.float())
+  micros = rng.between(1, 1 << each(0..36))
+  width = 10.01 * meter + (length - 20.0 * meter) * 0.1.pow(7.0 * rng.float())
+  start = (length - width) * rng.float()
+  end = start + width
+  reach = max(start, length - end)
+  plan = Plan {
+    limits: reaching(reach),
+    waypoints: [waypoint(0h, 0.0, 0.0), waypoint(micros * 1us, 0.0, length)],
+    airports: [airport(0.0, start - reach), airport(0.0, end + reach)],
+  }
+
+  found = find_gaps(plan) catch _ {
+    expect length / F64(micros) > 10.0 * meter
+    return
+  }
+
+  expect found.size == 1
+  expect found[0].start.position.lon.is_near(start, 10.001 * meter)
+  expect found[0].end.position.lon.is_near(end, 10.001 * meter)
 }
 
 test "a closure starts a gap mid-leg, before the airport has closed" {
