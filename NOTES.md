@@ -15,7 +15,7 @@
 ## Rules that must always hold
 A limit and an arrival are measured as README.md says, to a micrometer and a microsecond.
 1. I'm never told that a stretch is covered when no usable airport is within both limits, even if
-   the stretch lasts only a microsecond.
+   the stretch lasts only a microsecond, or is over 10 meters long and lasts less.
 2. I'm never shown a gap where some airport is usable.
 3. An airport counts only if it's open when I would get there, whatever it is when I turn toward it.
 4. A gap begins and ends where the route really crosses a limit or meets a closure.

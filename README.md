@@ -78,6 +78,8 @@ Each end of a gap has a `time`, a `position` and `flown_nm`, its distance along 
 - Times are whole microseconds, about a quarter of a millimeter of flight, and arrivals are rounded
   to the nearest. A gap starts at its first uncovered microsecond, and ends at the next covered one or
   the last waypoint. One that's shorter than a microsecond can be missed.
+- A leg that would be flown at over 10,000 km a second is refused. So whatever the waypoints' times,
+  a stretch that's missed is never over 10 meters long.
 - **Touching a limit counts as being within it,** give or take a micrometer. So two limits that just
   meet leave no gap, and a route that grazes a limit from outside is covered for that instant.
 - An airport is closed to an arrival at exactly `from`, and open to one at exactly `until`.
@@ -107,8 +109,8 @@ once, and about 4 seconds with a reach of 1,200 nm.
 Proved, for every plan on which `find_gaps` returns:
 - Gaps lie within the flight and are in order. None is empty, and no two touch or overlap.
 - With no airports, the whole flight is a gap.
-- A route is refused just when it has under two waypoints, times that don't rise, or a leg whose ends
-  are found to be opposite.
+- A route is refused just when it has under two waypoints, times that don't rise, a leg whose ends
+  are found to be opposite, or a leg that's found to be over 10 meters for each of its microseconds.
 - Each leg is the arc between its own two waypoints. Each end of a gap is on the leg that's flown at
   its time, as far along as that time is, and its distance counts every leg before. The trigonometry
   that makes an arc, measures it and finds a place on it is only tested.
@@ -126,6 +128,7 @@ Only tested:
   waypoints and airports exactly on a pole, and waypoints a hair apart.
 - All that "On the edge" says of legs up to 9,000 nm, on routes that are tilted to random places and
   headings.
+- That an uncovered stretch of over 10 meters is found, on legs from a microsecond to hours long.
 - That the antimeridian changes nothing, by examples and by turning random plans around the globe.
 - Reading plans, printing gaps, the exit codes, and which waypoint a refusal names.
 - That nothing panics, on plans whose numbers and times go to the ends of their ranges.

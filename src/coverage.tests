@@ -137,7 +137,7 @@ test "waypoints that aren't a route are refused, and not reported as covered" {
 test "an ocean that's crossed in a microsecond is refused, and not reported as covered" {
   route = [waypoint(0h, 35.77, 140.39), waypoint(1us, 21.32, -157.92)]
   airports = [airport(35.77, 140.39), airport(21.32, -157.92)]
-  expect gaps(route, airports, reaching(15.0)) fails _
+  expect gaps(route, airports, reaching(15.0)) fails :too_fast(1)
 }
 
 // This judges by place, where the claims and the model judge by time. So it sees a stretch that
@@ -157,7 +157,7 @@ test "over 10 meters out of reach are found to within 10, whatever the leg's tim
     airports: [airport(0.0, start - reach), airport(0.0, end + reach)],
   }
 
-  found = find_gaps(plan) catch _ {
+  found = find_gaps(plan) catch :too_fast(_) {
     expect length / F64(micros) > 10.0 * meter
     return
   }
@@ -244,11 +244,27 @@ test "the most extreme limits give an answer" {
   }) == [(0h, 2h)]
 }
 
+// Returns the first waypoint that's reached at over 10,000 km a second.
+fn first_too_fast(waypoints: [Waypoint]) -> Int? {
+  for at in 1..waypoints.size {
+    (from, to) = (waypoints[at - 1], waypoints[at])
+    km = sphere.angle_between(from.position.point(), to.position.point()) * 6371.0088
+    if km > 10_000.0 * (to.time - from.time).float_seconds() { return at }
+  }
+
+  none
+}
+
 // Stet's generated values go to the ends of their ranges, which realistic plans never do.
 test "any plan at all gives gaps in order, or is refused for a reason" (sample: Plan) {
   var plan = copy sample
   plan.waypoints.sort_by(each => each.time)
   plan.waypoints.dedup_by(each => each.time)
+  while first_too_fast(plan.waypoints) is some(at) {
+    expect find_gaps(plan) fails :too_fast(_) | :opposite_ends(_)
+    _ = plan.waypoints.remove(at)
+  }
+
   found = find_gaps(plan) catch e {
     expect plan.waypoints.size < 2 or e is :opposite_ends(_)
     return

@@ -164,6 +164,12 @@ test "a leg to the opposite side of the Earth is refused" with scenarios {
   with_tool(() => expect_refusal("-166", "-6", message))
 }
 
+test "a leg that's too fast to judge is refused" with scenarios {
+  message = "waypoints[1] is too soon after the waypoint before it: "
+    + "the leg would be flown at over 10,000 km a second"
+  with_tool(() => expect_refusal("12:00:00Z", "10:00:00.001Z", message))
+}
+
 test "a file that can't be read is refused" with scenarios {
   with_tool(() => {
     expect run_command("x")

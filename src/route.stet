@@ -8,7 +8,7 @@ import ./sphere { Arc, Point, Position }
 pub data Waypoint is Json { time: Moment, position: Position }
 
 // A case holds an index in the list of waypoints: the second of the two that don't make a leg.
-pub type RouteError = too_few_waypoints | out_of_order(Int) | opposite_ends(Int)
+pub type RouteError = too_few_waypoints | out_of_order(Int) | opposite_ends(Int) | too_fast(Int)
 
 pub RouteError is Shown {
   fn text(self) -> Text {
@@ -18,6 +18,8 @@ pub RouteError is Shown {
       :opposite_ends(at) =>
         "waypoints[{at}] is on the opposite side of the Earth from the waypoint before it, "
           + "so no one path is the shortest: add a waypoint between them"
+      :too_fast(at) => "waypoints[{at}] is too soon after the waypoint before it: "
+        + "the leg would be flown at over 10,000 km a second"
     }
   }
 }
@@ -55,14 +57,21 @@ pub type Route { pub readonly span: Span, pub readonly legs: List<Leg> }
     and @legs[@legs.size - 1].span.end == @span.end
   claim every at in 1..@legs.size { @legs[at - 1].span.end == @legs[at].span.start }
 
+// Only whole microseconds are judged, so a stretch that's flown between two of them goes unseen.
+// This keeps such a stretch shorter than an airliner, and is far beyond any real speed.
+const most_meters_per_microsecond = 10.0
+
+spec fn make_a_leg(from: Waypoint, to: Waypoint) -> Bool {
+  (start, end) = (from.position.point(), to.position.point())
+  meters = sphere.to_nm(sphere.angle_between(start, end)) * 1852.0
+  from.time < to.time
+    and not sphere.are_opposite(start, end)
+    and not (meters > 10.0 * F64((to.time - from.time).micros()))
+}
+
 pub spec fn is_flyable(waypoints: [Waypoint]) -> Bool {
-  waypoints.size >= 2 and every at in 1..waypoints.size {
-    waypoints[at - 1].time < waypoints[at].time
-      and not sphere.are_opposite(
-        waypoints[at - 1].position.point(),
-        waypoints[at].position.point(),
-      )
-  }
+  waypoints.size >= 2
+    and every at in 1..waypoints.size { make_a_leg(waypoints[at - 1], waypoints[at]) }
 }
 
 // The shortest path from one waypoint to the next, or none if they're opposite.
@@ -104,12 +113,19 @@ pub fn Route.new(waypoints: [Waypoint]) -> Route {
   for at in 1..waypoints.size {
     invariant legs.size == at - 1 and identical(start_nm, nm_before(waypoints, at - 1))
     invariant every done, leg in legs { leg.joins(waypoints, done) }
+    invariant every done in 1..at { make_a_leg(waypoints[done - 1], waypoints[done]) }
 
     from = waypoints[at - 1]
     to = waypoints[at]
     if to.time <= from.time { fail RouteError.out_of_order(at) }
     arc = Arc.between(from.position.point(), to.position.point())
       else fail RouteError.opposite_ends(at)
+    meters = sphere.to_nm(arc.length) * 1852.0
+    if meters > most_meters_per_microsecond * F64((to.time - from.time).micros()) {
+      prove not make_a_leg(from, to)
+      fail RouteError.too_fast(at)
+    }
+
     legs.push(Leg { span: Span { start: from.time, end: to.time }, arc, start_nm })
     start_nm += sphere.to_nm(arc.length)
   }

@@ -50,8 +50,18 @@ test "a leg is refused within a meter of opposite ends, and no farther" {
   expect Route([first, waypoint(20h, -10.0 + 1.01 * meter, -160.0)]) succeeds
 }
 
+test "a leg is refused over 10 meters a microsecond, and no slower" {
+  meter = 1.0 / 1852.0 / degree_nm
+  micros = each(1, 2, 1_000_000)
+  fastest = 10.0 * meter * F64(micros)
+  lead_in = [waypoint(-1h, 5.0, 0.0), waypoint(0h, 0.0, 0.0)]
+  expect Route(lead_in + [waypoint(micros * 1us, 0.0, 1.0001 * fastest)]) fails :too_fast(2)
+  expect Route(lead_in + [waypoint(micros * 1us, 0.0, 0.9999 * fastest)]) succeeds
+}
+
 test "a place is passed at the first microsecond after it, and not the last before" {
-  leg = Route([waypoint(0h, 0.0, 0.0), waypoint(10us, 0.0, 10.0)]).legs[0]
+  slow = Route([waypoint(0h, 0.0, 0.0), waypoint(1h, 0.0, 10.0)]).legs[0]
+  leg = Leg { ..slow, span: Span { start: takeoff, end: takeoff + 10us } }
   expect leg.time_past(each(3.1, 3.9, 363.5, -356.5).to_radians()) == takeoff + 4us
   expect leg.time_past(each(10.1, -0.1).to_radians()) is none
 }

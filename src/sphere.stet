@@ -52,6 +52,9 @@ pub fn are_opposite(a: Point, b: Point) -> Bool { to_nm(angle_between(-a, b)) < 
 
 // Returns none if the points are opposite each other. They may be the same point.
 pub fn Arc.between(start: Point, end: Point) -> Arc? {
+  claim (result is none) == are_opposite(start, end)
+  claim if result is some(arc) { identical(arc.length, angle_between(start, end)) }
+
   if are_opposite(start, end) { return none }
 
   // An arc of no length has no direction, and any will do.
