@@ -38,10 +38,11 @@ RFC 3339, with its zone.
 
 ## The library
 
-Import src/coverage.stet. It uses no files, clock or network.
+In your own project, run `stet add DIR/src planning/coverage`, where DIR is this project's folder.
+The library uses no files, clock or network.
 
 ```stet
-import ./coverage { Airport, Closure, Limits, Plan, Position, Waypoint }
+import planning/coverage { Airport, Closure, Limits, Plan, Position, Waypoint }
 
 fn main() {
   takeoff = Moment.from_seconds(1_800_000_000)
