@@ -11,3 +11,37 @@ stet add "$project/src" planning/coverage
 sed -n '/^```stet$/,/^```$/{/^```/!p;}' "$project/README.md" > src/main.stet
 stet run > out
 echo '2027-01-15T10:32:07.286038Z to 2027-01-15T15:00:00.000Z: 2113 nm' | diff - out
+
+# A caller can do all that the command does: read a plan, refuse a number that's out of range, tell
+# the refusals of a route apart, and write the gaps.
+cat > src/main.stet <<'END'
+import json
+import planning/coverage { Gap, Latitude, Longitude, Plan, Positive, RouteError, RoutePoint }
+
+fn gaps_in(source: Str) -> List<Gap> { coverage.find_gaps(json.decode_strict<Plan>(source)) }
+
+fn waypoint_named(error: RouteError) -> Int? {
+  match error {
+    :too_few_waypoints => none
+    :out_of_order(at) | :opposite_ends(at) | :too_fast(at) => at
+  }
+}
+
+const source: Str = embed "pacific.json"
+
+expect Latitude.of(91.0) is none and Longitude.of(181.0) is none and Positive.of(0.0) is none
+expect waypoint_named(:too_fast(3)) == 3
+
+test "the example's gaps can be read and written" {
+  gaps = gaps_in(source)
+  start: RoutePoint = gaps[0].start
+  expect start.position.lat.is_near(34.930619, 1e-6) and start.flown_nm.is_near(900.0, 1e-3)
+  expect gaps[0].duration() == 33m + 53_048_548us
+  expect json.decode<List<Gap>>(json.encode(gaps)) == gaps
+  expect gaps_in(source.replace("T13:00", "T09:00")) fails RouteError.out_of_order(1)
+}
+
+fn main() {}
+END
+cp "$project/examples/pacific.json" src
+stet test
