@@ -70,6 +70,11 @@ fn main() {
 
 Each end of a gap has a `time`, a `position` and `flown_nm`, its distance along the route.
 
+Building a `Position` or `Limits` from a number that's out of range panics, and so does a `Closure`
+that doesn't end after it begins. So check a number from outside with `Latitude.of`, `Longitude.of`
+or `Positive.of`, and compare a closure's ends. To read a `Plan` from JSON, use `json.decode_strict`,
+since `json.decode` skips a misspelled `closures`.
+
 ## How it decides
 
 - The Earth is a sphere of radius 6,371.0088 km. Each leg is a great circle, flown at a steady speed.
@@ -131,6 +136,7 @@ Only tested:
   headings.
 - That an uncovered stretch of over 10 meters is found, on legs from a microsecond to hours long.
 - That the antimeridian changes nothing, by examples and by turning random plans around the globe.
+- That another project can add the library, and run the example above.
 - Reading plans, printing gaps, the exit codes, and which waypoint a refusal names.
 - That nothing panics, on plans whose numbers and times go to the ends of their ranges.
 

@@ -1,16 +1,22 @@
 // The library's entry: finds the stretches of a flight where there's no airport to divert to.
+
+pub module
+
 import json { Json }
 import ./diversion { Alternate, can_divert, geometry_holds }
 import ./route { Route }
 import ./spans { Span, are_apart, covers }
 import ./sphere
 
+pub type Latitude = sphere.Latitude
+pub type Longitude = sphere.Longitude
 pub type Position = sphere.Position
 pub type Waypoint = route.Waypoint
 pub type RoutePoint = route.RoutePoint
 pub type RouteError = route.RouteError
 pub type Airport = diversion.Airport
 pub type Closure = diversion.Closure
+pub type Positive = diversion.Positive
 pub type Limits = diversion.Limits
 
 pub data Plan is Json { limits: Limits, waypoints: List<Waypoint>, airports: List<Airport> }
@@ -62,7 +68,7 @@ fn Plan.alternates(self) -> List<Alternate> {
 }
 
 // Returns every gap, in flight order. It fails with a RouteError if the waypoints aren't a route.
-pub fn find_gaps(plan: Plan) -> List<Gap> {
+pub fn find_gaps(plan: Plan) -> List<Gap> fails RouteError {
   claim succeeds == route.is_flyable(plan.waypoints)
   claim if succeeds {
     result.map(gap => gap.span())

@@ -39,7 +39,7 @@ pub data Airport is Json { name: Text, position: Position, closures: List<Closur
 // An airport, with its vector worked out once for all the legs.
 pub data Alternate { point: Point, closures: List<Closure> }
 
-pub fn Airport.as_alternate(self) -> Alternate {
+internal fn Airport.as_alternate(self) -> Alternate {
   Alternate { point: @position.point(), closures: @closures }
 }
 

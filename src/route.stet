@@ -149,7 +149,7 @@ spec fn RoutePoint.is_along(self, span: Span, arc: Arc, start_nm: F64) -> Bool {
 }
 
 // Says that the point has the place and the distance that the waypoints give for its time.
-pub spec fn RoutePoint.is_on_route(self, waypoints: [Waypoint]) -> Bool {
+internal spec fn RoutePoint.is_on_route(self, waypoints: [Waypoint]) -> Bool {
   any at in 0..waypoints.size - 1 {
     span = Span { start: waypoints[at].time, end: waypoints[at + 1].time }
     arc_after(waypoints, at) is some(arc) and @is_along(span, arc, nm_before(waypoints, at))

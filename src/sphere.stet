@@ -20,7 +20,7 @@ pub fn to_nm(angle: F64) -> F64 { angle * earth_radius_nm }
 
 pub fn to_angle(nm: F64) -> F64 { nm / earth_radius_nm }
 
-pub fn Position.point(self) -> Point {
+internal fn Position.point(self) -> Point {
   // The antimeridian's two names would otherwise round to different vectors.
   lon = (if @lon == -180.0 { 180.0 } else { @lon }).to_radians()
   lat = @lat.to_radians()

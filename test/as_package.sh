@@ -27,18 +27,18 @@ fn waypoint_named(error: RouteError) -> Int? {
   }
 }
 
-const source: Str = embed "pacific.json"
+const example: Str = embed "pacific.json"
 
 expect Latitude.of(91.0) is none and Longitude.of(181.0) is none and Positive.of(0.0) is none
 expect waypoint_named(:too_fast(3)) == 3
 
 test "the example's gaps can be read and written" {
-  gaps = gaps_in(source)
+  gaps = gaps_in(example)
   start: RoutePoint = gaps[0].start
   expect start.position.lat.is_near(34.930619, 1e-6) and start.flown_nm.is_near(900.0, 1e-3)
   expect gaps[0].duration() == 33m + 53_048_548us
   expect json.decode<List<Gap>>(json.encode(gaps)) == gaps
-  expect gaps_in(source.replace("T13:00", "T09:00")) fails RouteError.out_of_order(1)
+  expect gaps_in(example.replace("T13:00", "T09:00")) fails RouteError.out_of_order(1)
 }
 
 fn main() {}
