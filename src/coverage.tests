@@ -63,6 +63,15 @@ test "a reach of more than half the Earth leaves a gap only on the far side" {
   expect gaps(eastbound, [airport(0.0, -170.0)], reaching(each(180.0, 400.0))) == []
 }
 
+test "a short gap is found however near it is to either end of a leg" {
+  // The airport is out of reach only within 3.5 microseconds of when it's opposite the aircraft.
+  margin = each(10us, 1ms, 1s, 1m)
+  middle = each(margin, 2h - margin)
+  opposite = airport(0.0, middle.float_seconds() / 360.0 - 180.0)
+  expect gaps(eastbound, [opposite], reaching(180.0 - 3.5e-6 / 360.0))
+    == [(middle - 3us, middle + 4us)]
+}
+
 test "a gap through several waypoints is listed once" {
   route = [
     waypoint(0h, 0.0, 0.0),

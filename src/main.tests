@@ -49,6 +49,15 @@ test "a covered route says so, and the exit code is 0" with scenarios {
   })
 }
 
+test "a gap of a microsecond in a hold, which has no length, still exits with 1" with scenarios {
+  brief = plan.replace("-166", "174").replace("13:30:00+01:00", "11:30:00.000001Z")
+  with_tool(() => {
+    result = run_command("", input: brief)
+    expect result.exit_code == 1 and result.stdout.contains("Gap 1: 0 min 0.000001 s, 0.000 nm")
+    expect run_command("--json", input: brief).exit_code == 1
+  })
+}
+
 test "the JSON holds the library's gaps exactly" with scenarios {
   with_tool(() => {
     result = run_command("--json plan.json")

@@ -62,6 +62,11 @@ test "an arc's surroundings hold every point that's near enough" (
   expect path.surroundings(0.0).has(on_path)
 }
 
+test "surroundings of the whole globe hold the point opposite the arc" (a: Position, b: Position) {
+  path = Arc.between(a.point(), b.point()) else return
+  expect path.surroundings(pi).has(-path.point_at(path.length / 2.0))
+}
+
 test "an arc's surroundings leave out what's far away" {
   expect not arc(point(0.0, 0.0), point(0.0, 10.0)).surroundings(0.1).has(point(0.0, 16.0))
 }
