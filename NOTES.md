@@ -1,6 +1,11 @@
 # Notes
 
 ## Open questions
+- Should an airport that's listed twice be refused, or have its closures joined? Taken as two
+  airports, so it's open whenever either entry is. A planner who adds a second entry for a new
+  closure gets no warning, and loses the gaps that either closure would make alone.
+- Does the instant of the last waypoint need an airport? Taken as no, since the flight is then over.
+  So a destination that closes at exactly that time may make no gap.
 - Does an airport have to stay open for a while around the arrival, as operating rules often ask?
   The spec names only the moment of arrival, so only that counts. A planner who wants a margin can
   widen the closures.

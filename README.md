@@ -23,7 +23,7 @@ prints
 The first gap is out of every airport's reach. The second is there because Midway is closed.
 
 `tmp/main [--json] [PLAN]` reads standard input if no plan is named. It exits with 0 if there are no
-gaps, 1 if there are some, 2 if the plan is refused, and 3 if the output couldn't be written.
+gaps, 1 if there are some, 2 if the plan is refused, and 3 if the report couldn't be written.
 
 A plan is JSON, as in [examples/pacific.json](examples/pacific.json):
 
@@ -34,7 +34,8 @@ A plan is JSON, as in [examples/pacific.json](examples/pacific.json):
 | `airports` | Each has a `name`, a `position`, and optionally `closures`, each with `from` and `until`. |
 
 A position has `lat` (-90 to 90) and `lon` (-180 to 180), in degrees north and east. A time is
-RFC 3339, with its zone.
+RFC 3339, with its zone. List each airport once, with all of its closures, since two entries count
+as two airports.
 
 ## The library
 
@@ -107,8 +108,8 @@ and by millimeters if they're a meter from it.
 
 ### Speed
 
-A plan with 10,000 legs and 40,000 airports takes under a second if few airports are in reach at
-once, and about 4 seconds with a reach of 1,200 nm.
+A plan with 10,000 legs and 40,000 airports takes about a second if few airports are in reach at
+once. With a reach of 1,200 nm, such plans have taken from 4 to 12 seconds.
 
 ## What's proved, and what's only tested
 
@@ -120,12 +121,16 @@ Proved, for every plan on which `find_gaps` returns:
 - Each leg is the arc between its own two waypoints. Each end of a gap is on the leg that's flown at
   its time, as far along as that time is, and its distance counts every leg before. The trigonometry
   that makes an arc, measures it and finds a place on it is only tested.
-- Every airport is judged at its own place, with all of its closures. It's in reach just when the
-  distance found to it meets both limits, give or take a micrometer.
-- **If the geometry is right,** a microsecond is in a gap just when no airport is both in reach and
-  open on arrival. "Right" means that between two cuts no limit or end of a closure is crossed twice,
-  and that an airport that's skipped as far away is never in reach. Rounding can break that on a
-  tolerance's edge, and this proof then says nothing about the plan.
+- Every airport goes into the search with its own place and all of its closures. It's in reach just
+  when the distance found to it meets both limits, give or take a micrometer.
+- **If the cuts and the skipping are right,** a microsecond of the flight is in a gap just when no
+  airport is both in reach and open at the arrival time that's found for it. "Right" means that
+  between two cuts no limit or end of a closure is crossed twice, and that an airport that's skipped
+  as far away is never in reach. Rounding can break that on a tolerance's edge, and this proof then
+  says nothing about the plan.
+
+No proof says that the distance or the arrival time that's found is the true one. So it's only tested
+that the time to fly to an airport is counted.
 
 Only tested:
 - That condition, on random legs and airports all over the globe.

@@ -220,6 +220,17 @@ test "an airport is closed at the moment that it closes, and open at the moment 
   expect gaps(route, [airport(0.0, 20.0, [closed(3h, 4h)])], reaching(30.0)) == []
 }
 
+test "the flight ends just before the last waypoint's time" {
+  hold = [waypoint(0h, 0.0, 0.0), waypoint(2h, 0.0, 0.0)]
+  expect gaps(hold, [airport(0.0, 0.0, [closed(2h, 3h)])], reaching(7.0)) == []
+  expect gaps(hold, [airport(0.0, 0.0, [closed(2h - 1us, 3h)])], reaching(7.0)) == [(2h - 1us, 2h)]
+}
+
+test "an airport that's listed twice is open whenever either entry is" {
+  twice = [airport(0.0, 0.0, [closed(90m, 3h)]), airport(0.0, 0.0, [closed(2h, 4h)])]
+  expect gaps(eastbound, twice, reaching(30.0)) == [(40m, 1h)]
+}
+
 test "a closure of a microsecond makes a gap in a hold" {
   hold = [waypoint(0h, 0.0, 0.0), waypoint(2h, 0.0, 0.0)]
   expect gaps(hold, [airport(5.0, 0.0, [closed(90m, 90m + 1us)])], reaching(7.0))
