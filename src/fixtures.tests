@@ -17,7 +17,21 @@ pub fn is_at(position: Position, lat: F64, lon: F64) -> Bool {
 pub const degree_nm = 6_371_008.8 / 1852.0 * 3.141592653589793 / 180.0
 
 pub fn airport(lat: Latitude, lon: Longitude, closures: [Closure] = []) -> Airport {
-  Airport { name: "test", position: Position { lat, lon }, closures }
+  Airport { name: "{lat}, {lon}", position: Position { lat, lon }, closures }
+}
+
+// Gives each airport a name and a latitude of its own, moving it by nanometers if need be. A
+// longitude wouldn't do, at a pole or once the globe has been turned.
+pub fn made_distinct(airports: [Airport]) -> List<Airport> {
+  var done = List<Airport>()
+  for at, original in airports {
+    var position = original.position
+    step = if position.lat > 0.0 { -1e-13 } else { 1e-13 }
+    while done.any(other => other.position.lat == position.lat) { position.lat += step }
+    done.push(Airport { ..original, name: "{at}: {original.name}", position })
+  }
+
+  done
 }
 
 pub fn closed(from: Duration, until: Duration) -> Closure {

@@ -3,7 +3,7 @@
 // library.
 import random
 import ./coverage { Airport, Closure, Gap, Limits, Plan, Position, Waypoint, find_gaps }
-import ./fixtures { takeoff }
+import ./fixtures { made_distinct, takeoff }
 
 const radius_nm = 3440.069546436285
 
@@ -182,7 +182,7 @@ fn random_plan(scene: Scene, style: Style, seed: u32) -> Plan {
     max_minutes: longest.float_seconds() / 60.0 * between(edit rng, 0.2, 1.3),
   }
 
-  Plan { limits, waypoints, airports }
+  Plan { limits, waypoints, airports: made_distinct(airports) }
 }
 
 fn landing(plan: Plan) -> Moment { plan.waypoints[plan.waypoints.size - 1].time }

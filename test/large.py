@@ -25,17 +25,17 @@ waypoints = [{"time": at(4 * i), "position": place(0, 130 + i / 100)} for i in r
 # An airport at every other degree reaches 0.9 degrees each way, which leaves 50 gaps of 0.2.
 degree_nm = 6_371_008.8 / 1852 * math.pi / 180
 limits = {"speed_knots": 400, "max_distance_nm": 0.9 * degree_nm, "max_minutes": 60}
-airports = [{"name": "open", "position": place(0, 130 + i)} for i in range(0, 101, 2)]
+airports = [{"name": f"open {i}", "position": place(0, 130 + i)} for i in range(0, 101, 2)]
 
 # These are in reach from inside the gaps, but their many closures leave no moment open.
 closures = [{"from": at(5 * i), "until": at(5 * i + 5)} for i in range(CLOSURES)]
 for i in range(1, 100, 10):
-    airports.append({"name": "closed", "position": place(0.1, 130 + i), "closures": closures})
+    airports.append({"name": f"closed {i}", "position": place(0.1, 130 + i), "closures": closures})
 
 rng = random.Random(1)
-for _ in range(DISTANT_AIRPORTS):
+for i in range(DISTANT_AIRPORTS):
     lat = rng.choice([-1, 1]) * rng.uniform(1, 90)
-    airports.append({"name": "distant", "position": place(lat, rng.uniform(-180, 180))})
+    airports.append({"name": f"distant {i}", "position": place(lat, rng.uniform(-180, 180))})
 
 with open("plan.json", "w") as file:
     json.dump({"limits": limits, "waypoints": waypoints, "airports": airports}, file)
