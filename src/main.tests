@@ -1,6 +1,7 @@
 // These tests run the real main on a simulated machine.
 import json
 import server/scenarios { CommandResult, run_command, start_command }
+import ./coverage { Airport, Closure, Latitude, Longitude, Position }
 
 // East along the equator and over the antimeridian. The airport is 12 minutes away for each degree
 // flown, so its closure blocks the diversions from 30 minutes to 50, which is from 5 degrees to 8⅓.
@@ -177,6 +178,39 @@ test "a leg that's too fast to judge is refused" with scenarios {
   message = "waypoints[1] is too soon after the waypoint before it: "
     + "the leg would be flown at over 10,000 km a second"
   with_tool(() => expect_refusal("12:00:00Z", "10:00:00.001Z", message))
+}
+
+const pacific: Str = embed "../examples/pacific.json"
+
+fn named(name: Str, lat: Latitude, lon: Longitude) -> Airport {
+  Airport { name, position: Position { lat, lon } }
+}
+
+fn evening_closure() -> Closure {
+  json.decode<Closure>(`{"from": "2027-01-06T20:00:00Z", "until": "2027-01-06T21:00:00Z"}`)
+}
+
+// The example, in which Midway is airports[2], with this as airports[4].
+fn pacific_and(added: Airport) -> Text {
+  example = json.decode<Plan>(pacific)
+  json.encode(Plan { ..example, airports: example.airports + [added] })
+}
+
+fn refused_as_repeat(later: Int, what: Str, earlier: Int) -> CommandResult {
+  CommandResult {
+    exit_code: 2,
+    stderr: "diversion: airports[{later}] repeats {what} of airports[{earlier}]: "
+      + "list the airport once, with all of its closures\n",
+  }
+}
+
+test "a second entry for a new closure is refused, and doesn't hide a gap" with scenarios {
+  again = Airport { ..named("Midway", 28.2, -177.38), closures: [evening_closure()] }
+  flags = each("", "--json")
+  with_tool(() => {
+    expect run_command(flags, input: pacific_and(again))
+      == refused_as_repeat(4, "both the name and the position", 2)
+  })
 }
 
 test "a file that can't be read is refused" with scenarios {
