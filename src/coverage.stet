@@ -4,6 +4,7 @@ pub module
 
 import json { Json }
 import ./diversion { Alternate, can_divert, geometry_holds }
+import ./repeats
 import ./route { Route }
 import ./spans { Span, are_apart, covers }
 import ./sphere
@@ -69,7 +70,7 @@ fn Plan.alternates(self) -> List<Alternate> {
 
 // Returns every gap, in flight order. It fails with a RouteError if the waypoints aren't a route.
 pub fn find_gaps(plan: Plan) -> List<Gap> fails RouteError {
-  claim succeeds == route.is_flyable(plan.waypoints)
+  claim succeeds == (route.is_flyable(plan.waypoints) and repeats.are_distinct(plan.airports))
   claim if succeeds {
     result.map(gap => gap.span())
       == uncovered_spans(Route(plan.waypoints), plan.alternates(), plan.limits)
