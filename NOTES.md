@@ -1,9 +1,6 @@
 # Notes
 
 ## Open questions
-- Should an airport that's listed twice be refused, or have its closures joined? Taken as two
-  airports, so it's open whenever either entry is. A planner who adds a second entry for a new
-  closure gets no warning, and loses the gaps that either closure would make alone.
 - Does the instant of the last waypoint need an airport? Taken as no, since the flight is then over.
   So a destination that closes at exactly that time may make no gap.
 - Does an airport have to stay open for a while around the arrival, as operating rules often ask?
@@ -27,6 +24,8 @@ A limit and an arrival are measured as README.md says, to a micrometer and a mic
 5. Crossing the antimeridian never creates or hides a gap.
 6. Each gap is listed once, whole and in flight order, even if it runs through waypoints.
 7. A plan that makes no sense is refused, and never reported as covered.
+8. A plan that lists an airport twice, by name or by position, is never answered, by the command or
+   by the library, and no other plan is refused as a repeat.
 
 ## Other rules
 - Two waypoints in a row may be at the same place. The aircraft holds there, and a gap during the
@@ -37,5 +36,7 @@ A limit and an arrival are measured as README.md says, to a micrometer and a mic
   an airport open.
 - Closures may overlap, touch, and be in any order. One that doesn't end after it begins is refused.
 - The first and last waypoints don't count as airports unless they're also listed as airports.
-- An airport's name is a label for the planner. It needn't be unique, and isn't printed.
+- An airport's name isn't printed, even when it's refused as a repeat.
+- Only plain spaces are dropped from the ends of a name, so a tab or a no-break space makes it
+  another name. A name may be empty, but two that are empty or all spaces are the same.
 - Digits of a time that are finer than a microsecond are dropped.

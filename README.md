@@ -34,8 +34,18 @@ A plan is JSON, as in [examples/pacific.json](examples/pacific.json):
 | `airports` | Each has a `name`, a `position`, and optionally `closures`, each with `from` and `until`. |
 
 A position has `lat` (-90 to 90) and `lon` (-180 to 180), in degrees north and east. A time is
-RFC 3339, with its zone. List each airport once, with all of its closures, since two entries count
-as two airports.
+RFC 3339, with its zone.
+
+List each airport once, with all of its closures. A plan is refused if two airports have the same
+name or the same position, whatever their closures are and however far they are from the route.
+- Names are the same if they match without the spaces at either end, ignoring the case of A to Z.
+- Positions are the same if their latitudes are equal and so are their longitudes. 180 and -180 are
+  one longitude, 0 and -0 are one number, and at a pole the longitude doesn't matter.
+- **Entries that differ in both name and position are two airports, however close.** So "Midway" and
+  a "PMDY" a meter away aren't refused, and each covers for the other's closures.
+
+The message names the first entry that repeats an earlier one, the earliest entry that it repeats,
+and what those two share. Anything else that's wrong with the plan is reported first.
 
 ## The library
 
@@ -62,14 +72,16 @@ fn main() {
     ],
   }
 
-  // This fails with a RouteError if the waypoints aren't a route.
+  // This fails with a RouteError if the waypoints aren't a route, or with a RepeatedAirport.
   for gap in coverage.find_gaps(plan) {
     Console.print("{gap.start.time} to {gap.end.time}: {gap.length_nm().to_fixed(0)} nm")
   }
 }
 ```
 
-Each end of a gap has a `time`, a `position` and `flown_nm`, its distance along the route.
+Each end of a gap has a `time`, a `position` and `flown_nm`, its distance along the route. A
+`RepeatedAirport` has the two entries' indexes, `earlier` and `later`, and a `kind`, which is
+`:same_name`, `:same_position` or `:same_name_and_position`.
 
 Building a `Position` or `Limits` from a number that's out of range panics, and so does a `Closure`
 that doesn't end after it begins. So check a number from outside with `Latitude.of`, `Longitude.of`

@@ -19,6 +19,8 @@ pub type Airport = diversion.Airport
 pub type Closure = diversion.Closure
 pub type Positive = diversion.Positive
 pub type Limits = diversion.Limits
+pub type RepeatedAirport = repeats.RepeatedAirport
+pub type RepeatKind = repeats.RepeatKind
 
 pub data Plan is Json { limits: Limits, waypoints: List<Waypoint>, airports: List<Airport> }
 
@@ -68,9 +70,15 @@ fn Plan.alternates(self) -> List<Alternate> {
   @airports.map(airport => airport.as_alternate())
 }
 
-// Returns every gap, in flight order. It fails with a RouteError if the waypoints aren't a route.
-pub fn find_gaps(plan: Plan) -> List<Gap> fails RouteError {
+// Returns every gap, in flight order. It fails with a RouteError if the waypoints aren't a route,
+// or else with a RepeatedAirport if two airports have the same name or the same position.
+pub fn find_gaps(plan: Plan) -> List<Gap> fails RouteError | RepeatedAirport {
   claim succeeds == (route.is_flyable(plan.waypoints) and repeats.are_distinct(plan.airports))
+  claim if fails RepeatedAirport(repeat) {
+    route.is_flyable(plan.waypoints) and repeat.is_first_in(plan.airports)
+  }
+
+  claim (fails RouteError(_)) == not route.is_flyable(plan.waypoints)
   claim if succeeds {
     result.map(gap => gap.span())
       == uncovered_spans(Route(plan.waypoints), plan.alternates(), plan.limits)
@@ -101,6 +109,8 @@ pub fn find_gaps(plan: Plan) -> List<Gap> fails RouteError {
   }
 
   flight = Route(plan.waypoints)
+  if repeats.first_repeat(plan.airports) is some(repeat) { fail repeat }
+
   uncovered = uncovered_spans(flight, plan.alternates(), plan.limits)
   var gaps = List<Gap>()
   for at, span in uncovered {
