@@ -13,10 +13,13 @@ stet run > out
 echo '2027-01-15T10:32:07.286038Z to 2027-01-15T15:00:00.000Z: 2113 nm' | diff - out
 
 # A caller can do all that the command does: read a plan, refuse a number that's out of range, tell
-# the refusals of a route apart, and write the gaps.
+# the refusals of a route apart, find a repeated airport, and write the gaps.
 cat > src/main.stet <<'END'
 import json
-import planning/coverage { Gap, Latitude, Longitude, Plan, Positive, RouteError, RoutePoint }
+import planning/coverage {
+  Airport, Closure, Gap, Latitude, Longitude, Plan, Positive, RepeatKind, RepeatedAirport,
+  RouteError, RoutePoint,
+}
 
 fn gaps_in(source: Str) -> List<Gap> { coverage.find_gaps(json.decode_strict<Plan>(source)) }
 
@@ -39,6 +42,22 @@ test "the example's gaps can be read and written" {
   expect gaps[0].duration() == 33m + 53_048_548us
   expect json.decode<List<Gap>>(json.encode(gaps)) == gaps
   expect gaps_in(example.replace("T13:00", "T09:00")) fails RouteError.out_of_order(1)
+}
+
+fn repeat_in(plan: Plan) -> (Int, Int, RepeatKind)? {
+  _ = coverage.find_gaps(plan) catch RepeatedAirport(repeat) {
+    return (repeat.earlier, repeat.later, repeat.kind)
+  }
+
+  none
+}
+
+test "a second entry for Midway is a failure that holds both places in the list" {
+  var plan = json.decode_strict<Plan>(example)
+  expect repeat_in(plan) is none
+  evening = json.decode<Closure>(`{"from": "2027-01-06T20:00:00Z", "until": "2027-01-06T21:00:00Z"}`)
+  plan.airports.push(Airport { ..plan.airports[2], closures: [evening] })
+  expect repeat_in(plan) == (2, 4, :same_name_and_position)
 }
 
 fn main() {}

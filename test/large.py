@@ -37,10 +37,15 @@ for i in range(DISTANT_AIRPORTS):
     lat = rng.choice([-1, 1]) * rng.uniform(1, 90)
     airports.append({"name": f"distant {i}", "position": place(lat, rng.uniform(-180, 180))})
 
-with open("plan.json", "w") as file:
-    json.dump({"limits": limits, "waypoints": waypoints, "airports": airports}, file)
 
-run = subprocess.run([os.environ["PROGRAM"], "--json", "plan.json"], capture_output=True, text=True)
+def run_plan():
+    with open("plan.json", "w") as file:
+        json.dump({"limits": limits, "waypoints": waypoints, "airports": airports}, file)
+    command = [os.environ["PROGRAM"], "--json", "plan.json"]
+    return subprocess.run(command, capture_output=True, text=True)
+
+
+run = run_plan()
 assert run.returncode == 1, run.stderr
 gaps = json.loads(run.stdout)["gaps"]
 assert len(gaps) == 50, len(gaps)
@@ -48,3 +53,10 @@ for i, gap in enumerate(gaps):
     # The aircraft is still covered at the moment when it's exactly at a limit.
     assert datetime.fromisoformat(gap["start"]["time"]).isoformat() == at(800 * i + 360.000001), gap
     assert datetime.fromisoformat(gap["end"]["time"]).isoformat() == at(800 * i + 440), gap
+
+# A repeat is refused though it's last in the list, and never in reach.
+last = len(airports) - 1
+airports.append({"name": "again", "position": airports[last]["position"]})
+run = run_plan()
+assert (run.returncode, run.stdout) == (2, ""), run.stderr
+assert f"airports[{last + 1}] repeats the position of airports[{last}]:" in run.stderr, run.stderr
