@@ -164,3 +164,13 @@ test "closures that touch leave no opening, wherever arrivals fall" (seed: u32, 
   both = ahead(each(-0.5, 0.0, 0.5), [closed(3h, 4h), closed(4h, 4h + 1us), closed(4h + 1us, 5h)])
   expect tilted_gaps(seed, eastbound(legs), both, reaching(30.0)) == [(0h, 2h)]
 }
+
+test "a closure never shortens a gap, even where rounding decides" (seed: u32, legs: LegCount) {
+  closures = [closed(3h, 4h), closed(4h, 4h + 1us), closed(4h, 5h), closed(6h, 7h)]
+  (first, added) = (closures[each(0..3)], closures[each(0..4)])
+  route = eastbound(legs)
+  before = tilted_gaps(seed, route, ahead(-0.5, [first]), reaching(30.0))
+  after =
+    tilted_gaps(seed, route, ahead(-0.5, each([first, added], [added, first])), reaching(30.0))
+  expect before.all(gap => after.any(wider => wider.0 <= gap.0 and gap.1 <= wider.1))
+}

@@ -277,3 +277,19 @@ test "turning the globe, to put the antimeridian anywhere on the route, changes 
     expect (after[at].end.time - gap.end.time).abs() <= 1us
   }
 }
+
+test "adding a closure never removes or shortens a gap" (scene: Scene, seed: u32, choice: u32) {
+  var plan = random_plan(scene, each(Style.all), seed), rng = random.new(choice)
+  before = find_gaps(plan)
+
+  step = (landing(plan) - takeoff) / 1000 + 1us
+  from = takeoff + step * rng.between(-200, 1500)
+  closure = Closure { from, until: from + step * rng.between(1, 500) }
+  edit closures = plan.airports[rng.below(plan.airports.size)].closures
+  closures.insert(rng.below(closures.size + 1), closure)
+
+  after = find_gaps(plan)
+  for gap in before {
+    expect after.any(wider => wider.start.time <= gap.start.time and gap.end.time <= wider.end.time)
+  }
+}
