@@ -26,6 +26,7 @@ A limit and an arrival are measured as README.md says, to a micrometer and a mic
 7. A plan that makes no sense is refused, and never reported as covered.
 8. A plan that lists an airport twice, by name or by position, is never answered, by the command or
    by the library, and no other plan is refused as a repeat.
+9. Adding a closure to an airport never removes or shortens a gap.
 
 ## Other rules
 - Two waypoints in a row may be at the same place. The aircraft holds there, and a gap during the

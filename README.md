@@ -140,6 +140,7 @@ Proved, for every plan on which `find_gaps` returns:
   between two cuts no limit or end of a closure is crossed twice, and that an airport that's skipped
   as far away is never in reach. Rounding can break that on a tolerance's edge, and this proof then
   says nothing about the plan.
+- If they're right for both plans, adding closures to airports never removes or shortens a gap.
 
 No proof says that the distance or the arrival time that's found is the true one. So it's only tested
 that the time to fly to an airport is counted.
@@ -151,6 +152,8 @@ Only tested:
   waypoints and airports exactly on a pole, and waypoints a hair apart.
 - All that "On the edge" says of legs up to 9,000 nm, on routes that are tilted to random places and
   headings.
+- That adding a closure never removes or shortens a gap, without that condition: on random plans,
+  and where arrivals stay on a tolerance's edge.
 - That an uncovered stretch of over 10 meters is found, on legs from a microsecond to hours long.
 - That the antimeridian changes nothing, by examples and by turning random plans around the globe.
 - That another project can add the library, and run the example above.

@@ -70,6 +70,19 @@ fn Plan.alternates(self) -> List<Alternate> {
   @airports.map(airport => airport.as_alternate())
 }
 
+// Says that the cuts and the skipping are right on every leg.
+spec fn Plan.is_well_searched(self) -> Bool {
+  Route(@waypoints) returns flight
+    and every leg in flight.legs { geometry_holds(leg, @alternates(), @limits) }
+}
+
+// Says that the aircraft is in flight, with no usable airport.
+spec fn Plan.is_uncovered_at(self, moment: Moment) -> Bool {
+  Route(@waypoints) returns flight
+    and flight.span.has(moment)
+    and not any leg in flight.legs { can_divert(leg, @alternates(), @limits, moment) }
+}
+
 // Returns every gap, in flight order. It fails with a RouteError if the waypoints aren't a route,
 // or else with a RepeatedAirport if two airports have the same name or the same position.
 pub fn find_gaps(plan: Plan) -> List<Gap> fails RouteError | RepeatedAirport {
@@ -82,6 +95,12 @@ pub fn find_gaps(plan: Plan) -> List<Gap> fails RouteError | RepeatedAirport {
   claim if succeeds {
     result.map(gap => gap.span())
       == uncovered_spans(Route(plan.waypoints), plan.alternates(), plan.limits)
+  }
+
+  claim if succeeds and plan.is_well_searched() {
+    every moment: Moment {
+      covers(result.map(gap => gap.span()), moment) == plan.is_uncovered_at(moment)
+    }
   }
 
   // Whatever the trigonometry gives, gaps lie within the flight, in order, and never touch.
@@ -123,4 +142,39 @@ pub fn find_gaps(plan: Plan) -> List<Gap> fails RouteError | RepeatedAirport {
   }
 
   gaps
+}
+
+// `after` is the same plan with more closures, which may be anywhere in any airport's list.
+pub proof fn closures_never_shorten_a_gap(before: Plan, after: Plan, moment: Moment) {
+  require identical(after.limits, before.limits), identical(after.waypoints, before.waypoints)
+  require after.airports.size == before.airports.size
+  require every at, airport in before.airports {
+    identical(after.airports[at].position, airport.position)
+      and every closure in airport.closures { after.airports[at].closures.has(closure) }
+  }
+
+  claim if find_gaps(before) returns gaps_before
+      and find_gaps(after) returns gaps_after
+      and before.is_well_searched()
+      and after.is_well_searched()
+      and covers(gaps_before.map(gap => gap.span()), moment) {
+    covers(gaps_after.map(gap => gap.span()), moment)
+  } by {
+    prove every leg in Route(before.waypoints).legs {
+      if can_divert(leg, after.alternates(), before.limits, moment) {
+        can_divert(leg, before.alternates(), before.limits, moment)
+      }
+    } by {
+      diversion.closures_never_help(
+        leg,
+        before.alternates(),
+        after.alternates(),
+        before.limits,
+        moment,
+      )
+    }
+
+    prove before.is_uncovered_at(moment)
+    prove after.is_uncovered_at(moment)
+  }
 }

@@ -199,3 +199,20 @@ pub fn usable_spans(leg: Leg, alternates: [Alternate], limits: Limits) -> List<S
 
   usable
 }
+
+// `after` has the same airports, each with at least the closures that it had.
+pub proof fn closures_never_help(
+  leg: Leg,
+  before: [Alternate],
+  after: [Alternate],
+  limits: Limits,
+  moment: Moment,
+) {
+  require after.size == before.size
+  require every at, alternate in before {
+    identical(after[at].point, alternate.point)
+      and every closure in alternate.closures { after[at].closures.has(closure) }
+  }
+
+  claim if can_divert(leg, after, limits, moment) { can_divert(leg, before, limits, moment) }
+}
