@@ -173,8 +173,5 @@ pub proof fn closures_never_shorten_a_gap(before: Plan, after: Plan, moment: Mom
         moment,
       )
     }
-
-    prove before.is_uncovered_at(moment)
-    prove after.is_uncovered_at(moment)
   }
 }
