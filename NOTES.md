@@ -1,21 +1,9 @@
 # Notes
 
-## Open questions
-- Does the instant of the last waypoint need an airport? Taken as no, since the flight is then over.
-  So a destination that closes at exactly that time may make no gap.
-- Does an airport have to stay open for a while around the arrival, as operating rules often ask?
-  The spec names only the moment of arrival, so only that counts. A planner who wants a margin can
-  widen the closures.
-- May a diverted aircraft slow down or hold until an airport reopens? Taken as no: it flies straight
-  there at the diversion speed, from the moment that it diverts.
-- Should gaps be joined when what separates them is covered only by a hair? Taken as no, since the
-  spec asks for exact crossings. So a route that weaves across a limit, or whose arrivals weave
-  across a closure's edge, has a gap each time. Rounding alone can do the same, but only within 25
-  nanometers of a tolerance's edge, or more on a leg of over 9,000 nm (README.md, "On the edge").
-  There, rules 1, 2, 4 and 6 hold only give or take that distance.
-
 ## Rules that must always hold
-A limit and an arrival are measured as README.md says, to a micrometer and a microsecond.
+A limit and an arrival are measured as README.md says, to a micrometer and a microsecond. Rounding
+decides within 25 nanometers of a tolerance's edge, or more on a leg of over 9,000 nm (README.md, "On
+the edge"). There, rules 1, 2, 4 and 6 hold only give or take that distance.
 1. I'm never told that a stretch is covered when no usable airport is within both limits, even if
    the stretch lasts only a microsecond, or is over 10 meters long and lasts less.
 2. I'm never shown a gap where some airport is usable.
@@ -29,6 +17,16 @@ A limit and an arrival are measured as README.md says, to a micrometer and a mic
 9. Adding a closure to an airport never removes or shortens a gap.
 
 ## Other rules
+- The instant of the last waypoint needs no airport. So a destination that closes at exactly that
+  time may make no gap.
+- An airport only has to be open at the moment of arrival, with no margin. A planner who wants one
+  can widen the closures.
+- A diverted aircraft doesn't slow down or hold for a reopening. It flies straight there at the
+  diversion speed, from the moment that it diverts.
+- Gaps that only a hair separates aren't joined. So a route that weaves across a limit, or whose
+  arrivals weave across a closure's edge, has a gap each time.
+- The tolerances in README.md stand, and so does the refusal of a leg of over 10,000 km a second.
+- Building an out-of-range value in the library may panic, since a caller can check first.
 - Two waypoints in a row may be at the same place. The aircraft holds there, and a gap during the
   hold has a duration but no length.
 - A leg whose ends are within a meter of being opposite each other is refused, since no one path

@@ -125,12 +125,15 @@ once. With a reach of 1,200 nm, such plans have taken from 4 to 12 seconds.
 
 ## What's proved, and what's only tested
 
-Proved, for every plan on which `find_gaps` returns:
+Proved, for every plan on which `find_gaps` returns or fails:
 - Gaps lie within the flight and are in order. None is empty, and no two touch or overlap.
 - With no airports, the whole flight is a gap.
 - A route is refused just when it has under two waypoints, times that don't rise, a leg whose ends
   are found to be opposite, or a leg that's found to be over 10 meters for each of its microseconds.
-- Each leg is the arc between its own two waypoints. Each end of a gap is on the leg that's flown at
+- A plan whose route is accepted is refused just when two airports have the same name or the same
+  position. The failure holds the first entry that's a repeat, the earliest one that it repeats, and
+  what they share. A route that's refused always fails with a `RouteError`.
+ between its own two waypoints. Each end of a gap is on the leg that's flown at
   its time, as far along as that time is, and its distance counts every leg before. The trigonometry
   that makes an arc, measures it and finds a place on it is only tested.
 - Every airport goes into the search with its own place and all of its closures. It's in reach just
@@ -156,8 +159,8 @@ Only tested:
   and where arrivals stay on a tolerance's edge.
 - That an uncovered stretch of over 10 meters is found, on legs from a microsecond to hours long.
 - That the antimeridian changes nothing, by examples and by turning random plans around the globe.
-- That another project can add the library, and run the example above.
-- Reading plans, printing gaps, the exit codes, and which waypoint a refusal names.
+- That another project can add the library, run the example above, and handle a repeated airport.
+- Reading plans, printing gaps and refusals, the exit codes, and which waypoint a refusal names.
 - That nothing panics, on plans whose numbers and times go to the ends of their ranges.
 
 Checked at run time: the ranges of coordinates and limits, and that a closure ends after it begins.
