@@ -3,7 +3,7 @@
 ## Rules that must always hold
 A limit and an arrival are measured as README.md says, to a micrometer and a microsecond. Rounding
 decides within 25 nanometers of a tolerance's edge, or more on a leg of over 9,000 nm (README.md, "On
-the edge"). There, rules 1, 2, 4 and 6 hold only give or take that distance.
+the edge"). There, rules 1, 2, 4, 6 and 11 hold only give or take that distance.
 1. I'm never told that a stretch is covered when no usable airport is within both limits, even if
    the stretch lasts only a microsecond, or is over 10 meters long and lasts less.
 2. I'm never shown a gap where some airport is usable.
@@ -15,6 +15,11 @@ the edge"). There, rules 1, 2, 4 and 6 hold only give or take that distance.
 8. A plan that lists an airport twice, by name or by position, is never answered, by the command or
    by the library, and no other plan is refused as a repeat.
 9. Adding a closure to an airport never removes or shortens a gap.
+10. In a briefing, every moment before the last waypoint is in exactly one stretch, and the uncovered
+    stretches make up exactly the gaps that I'm shown without one.
+11. The airport of a covered stretch is usable at every moment of it, and no usable airport is nearer
+    by over a micrometer.
+12. Adding a closure that misses all of its airport's windows never makes or lengthens a gap.
 
 ## Other rules
 - The instant of the last waypoint needs no airport. So a destination that closes at exactly that
@@ -35,7 +40,10 @@ the edge"). There, rules 1, 2, 4 and 6 hold only give or take that distance.
   an airport open.
 - Closures may overlap, touch, and be in any order. One that doesn't end after it begins is refused.
 - The first and last waypoints don't count as airports unless they're also listed as airports.
-- An airport's name isn't printed, even when it's refused as a repeat.
+- An airport's name is printed only in a briefing, and not when it's refused as a repeat. Line
+  separators and marks that change the direction of text are escaped, as control characters are.
+- A stretch's end isn't one of its moments, so it counts toward neither its longest diversion nor its
+  window.
 - Only plain spaces are dropped from the ends of a name, so a tab or a no-break space makes it
   another name. A name may be empty, but two that are empty or all spaces are the same.
 - Digits of a time that are finer than a microsecond are dropped.
