@@ -133,7 +133,7 @@ Proved, for every plan on which `find_gaps` returns or fails:
 - A plan whose route is accepted is refused just when two airports have the same name or the same
   position. The failure holds the first entry that's a repeat, the earliest one that it repeats, and
   what they share. A route that's refused always fails with a `RouteError`.
- between its own two waypoints. Each end of a gap is on the leg that's flown at
+- Each leg is the arc between its own two waypoints. Each end of a gap is on the leg that's flown at
   its time, as far along as that time is, and its distance counts every leg before. The trigonometry
   that makes an arc, measures it and finds a place on it is only tested.
 - Every airport goes into the search with its own place and all of its closures. It's in reach just
