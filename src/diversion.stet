@@ -46,9 +46,7 @@ internal fn Airport.as_alternate(self) -> Alternate {
 // The diversions from every point of one leg to one airport.
 data Diversion { leg: Leg, to: Point, limits: Limits }
 
-fn Diversion.distance_nm(self, moment: Moment) -> F64 {
-  sphere.to_nm(sphere.angle_between(@leg.point_at(moment), @to))
-}
+fn Diversion.distance_nm(self, moment: Moment) -> F64 { @leg.distance_nm(moment, @to) }
 
 fn Diversion.is_in_reach(self, moment: Moment) -> Bool {
   // Both limits have to be met, and meeting both is enough. This doesn't use `reach_nm` or

@@ -1,27 +1,8 @@
 // Tests `geometry_holds` directly, since the proofs take it on trust. A misplaced cut shows in the
 // gaps only if a limit or a closure falls just beside it, but here it shows for any airport.
 import random
-import ./fixtures { reaching, waypoint }
+import ./fixtures { anywhere, moments_in, moves_one_way, reaching, waypoint }
 import ./route { Route }
-
-// It's even over the globe, so most legs are long enough to have several cuts.
-fn anywhere(edit rng: random.Rng) -> Position {
-  Position { lat: (rng.float() * 2.0 - 1.0).asin().to_degrees(), lon: rng.float() * 360.0 - 180.0 }
-}
-
-// Returns moments across the span, in order. They crowd toward its ends, where the cuts are.
-fn moments_in(span: Span) -> List<Moment> {
-  length = span.end - 1us - span.start
-  List
-    .filled_by(25, i => length / (1 << i))
-    .flat_map(part => [span.start + part, span.end - 1us - part])
-    .sorted()
-}
-
-fn moves_one_way(values: [F64], rounding: F64) -> Bool {
-  steps = List.filled_by(values.size - 1, at => values[at + 1] - values[at])
-  steps.all(step => step >= -rounding) or steps.all(step => step <= rounding)
-}
 
 test "between two cuts, the distance and the arrival each move only one way" (seed: u32) {
   var rng = random.new(seed)

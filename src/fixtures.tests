@@ -1,6 +1,8 @@
 // Short ways to write the parts of a plan, for the other tests.
+import random
 import ./diversion { Airport, Closure, Limits, Positive }
 import ./route { Waypoint }
+import ./spans { Span }
 import ./sphere { Latitude, Longitude, Position }
 
 pub const takeoff = Moment.from_seconds(1_800_000_000)
@@ -41,4 +43,23 @@ pub fn closed(from: Duration, until: Duration) -> Closure {
 // Limits in which only the distance matters, with a diversion that flies a degree in 12 minutes.
 pub fn reaching(degrees: Positive) -> Limits {
   Limits { speed_knots: 5.0 * degree_nm, max_distance_nm: degrees * degree_nm, max_minutes: 1e6 }
+}
+
+// It's even over the globe, so most legs are long enough to have several cuts.
+pub fn anywhere(edit rng: random.Rng) -> Position {
+  Position { lat: (rng.float() * 2.0 - 1.0).asin().to_degrees(), lon: rng.float() * 360.0 - 180.0 }
+}
+
+// Returns moments across the span, in order. They crowd toward its ends, where the cuts are.
+pub fn moments_in(span: Span) -> List<Moment> {
+  length = span.end - 1us - span.start
+  List
+    .filled_by(25, i => length / (1 << i))
+    .flat_map(part => [span.start + part, span.end - 1us - part])
+    .sorted()
+}
+
+pub fn moves_one_way(values: [F64], rounding: F64) -> Bool {
+  steps = List.filled_by(values.size - 1, at => values[at + 1] - values[at])
+  steps.all(step => step >= -rounding) or steps.all(step => step <= rounding)
 }

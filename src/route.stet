@@ -41,6 +41,10 @@ fn Leg.angle_at(self, moment: Moment) -> F64 {
 
 pub fn Leg.point_at(self, moment: Moment) -> Point { @arc.point_at(@angle_at(moment)) }
 
+pub fn Leg.distance_nm(self, moment: Moment, to: Point) -> F64 {
+  sphere.to_nm(sphere.angle_between(@point_at(moment), to))
+}
+
 // Returns the first moment at which the aircraft has passed `angle`, or none if the leg ends
 // sooner. Angles that are a full turn apart are the same place.
 pub fn Leg.time_past(self, angle: F64) -> Moment? {

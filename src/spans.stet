@@ -98,6 +98,15 @@ pub fn Span.part_where(self, holds: pure fn(Moment) -> Bool) -> Span {
   if holds_at_first { Span { start: @start, end: after } } else { Span { start: after, end: @end } }
 }
 
+// Returns the first moment at which a condition holds, if any. The condition has to change at most
+// once before `cut`, and at most once from then on.
+pub fn Span.first_where(self, cut: Moment, holds: pure fn(Moment) -> Bool) -> Moment? {
+  before = Span { start: @start, end: min(cut, @end) }.part_where(holds)
+  if not before.is_empty() { return before.start }
+  after = Span { start: max(cut, @start), end: @end }.part_where(holds)
+  if after.is_empty() { none } else { after.start }
+}
+
 // Returns the span in pieces, in order. Cuts that are outside it, or repeated, are ignored.
 pub fn Span.cut_at(self, take cuts: List<Moment>) -> List<Span> {
   claim every moment: Moment { covers(result, moment) == @has(moment) }

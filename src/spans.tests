@@ -52,3 +52,13 @@ test "a span is cut only inside itself, and once at each moment" {
   cuts = [7, 0, 3, 10, 7, 15, -2].map(tick => moment(tick))
   expect span(0, 10).cut_at(cuts) == [span(0, 3), span(3, 7), span(7, 10)]
 }
+
+test "the first moment of a condition that comes and goes is found, on either side of the cut" (
+  from: Tick,
+  until: Tick,
+  is_inside: Bool,
+) {
+  found = span(2, 10).first_where(moment(from), at => span(from, until).has(at) == is_inside)
+  ticks = List.filled_by(8, at => at + 2).filter(tick => (from <= tick < until) == is_inside)
+  expect found == ticks.first().map(tick => moment(tick))
+}

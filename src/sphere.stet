@@ -81,6 +81,19 @@ pub fn Arc.approach(self, point: Point) -> Approach {
   Approach { along: y.atan2(x).floor_mod(tau), offset: aside.atan2(x.hypot(y)) }
 }
 
+// Returns an angle from the arc's start at which the difference between the distances to two points
+// turns. It turns again half a turn later, and nowhere else.
+pub fn Arc.turn_of_difference(self, a: Point, b: Point) -> F64 {
+  // Both distances change at the same rate where the two points are on the same bearing, once one
+  // is mirrored to the other's side. That's where the great circle through them meets this one.
+  side = @start.cross(@forward)
+  meeting = a.scale(b.dot(side).abs()) - b.scale(a.dot(side).abs())
+  (x, y) = (meeting.dot(@start), meeting.dot(@forward))
+
+  // If the two circles are the same, the difference stops changing at either point.
+  if x == 0.0 and y == 0.0 { @approach(a).along } else { y.atan2(x) }
+}
+
 // A round part of the globe, which is quick to test a point against.
 pub type Cap { center: Point, least_dot: F64 }
 
