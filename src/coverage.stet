@@ -1,9 +1,12 @@
-// The library's entry: finds the stretches of a flight where there's no airport to divert to.
+// The library's entry: finds the stretches of a flight where there's no airport to divert to, and
+// briefs the whole flight.
 
 pub module
 
 import json { Json }
+import ./briefing
 import ./diversion { Alternate, can_divert, geometry_holds }
+import ./parts
 import ./repeats
 import ./route { Route }
 import ./spans { Span, are_apart, covers }
@@ -21,6 +24,9 @@ pub type Positive = diversion.Positive
 pub type Limits = diversion.Limits
 pub type RepeatedAirport = repeats.RepeatedAirport
 pub type RepeatKind = repeats.RepeatKind
+pub type Stretch = briefing.Stretch
+pub type Status = parts.Status
+pub type NamedAirport = briefing.NamedAirport
 
 pub data Plan is Json { limits: Limits, waypoints: List<Waypoint>, airports: List<Airport> }
 
@@ -83,6 +89,21 @@ spec fn Plan.is_uncovered_at(self, moment: Moment) -> Bool {
     and not any leg in flight.legs { can_divert(leg, @alternates(), @limits, moment) }
 }
 
+fn Plan.checked_route(self) -> Route {
+  flight = Route(@waypoints)
+  if repeats.first_repeat(@airports) is some(repeat) { fail repeat }
+  flight
+}
+
+fn gaps_along(flight: Route, uncovered: [Span]) -> List<Gap> {
+  claim result.map(gap => gap.span()) == uncovered
+
+  uncovered.map(span => Gap {
+    start: flight.progress_at(span.start),
+    end: flight.progress_at(span.end),
+  })
+}
+
 // Returns every gap, in flight order. It fails with a RouteError if the waypoints aren't a route,
 // or else with a RepeatedAirport if two airports have the same name or the same position.
 pub fn find_gaps(plan: Plan) -> List<Gap> fails RouteError | RepeatedAirport {
@@ -127,21 +148,25 @@ pub fn find_gaps(plan: Plan) -> List<Gap> fails RouteError | RepeatedAirport {
     }
   }
 
-  flight = Route(plan.waypoints)
-  if repeats.first_repeat(plan.airports) is some(repeat) { fail repeat }
+  flight = plan.checked_route()
+  gaps_along(flight, uncovered_spans(flight, plan.alternates(), plan.limits))
+}
 
-  uncovered = uncovered_spans(flight, plan.alternates(), plan.limits)
-  var gaps = List<Gap>()
-  for at, span in uncovered {
-    invariant gaps.map(gap => gap.span()) == uncovered[..at]
-    invariant every gap in gaps {
-      gap.start.is_on_route(plan.waypoints) and gap.end.is_on_route(plan.waypoints)
-    }
+pub data Briefing { gaps: List<Gap>, stretches: List<Stretch> }
 
-    gaps.push(Gap { start: flight.progress_at(span.start), end: flight.progress_at(span.end) })
+pub Briefing is Json { writes_null = true }
+
+// Returns the gaps that `find_gaps` does, and the whole flight in stretches. It fails as that does.
+pub fn brief(plan: Plan) -> Briefing fails RouteError | RepeatedAirport {
+  flight = plan.checked_route()
+  divided = parts.divide(flight, plan.alternates(), plan.limits)
+
+  // Calling `find_gaps` would search every leg again, which is most of the work.
+  covered = divided.filter(part => part.status == :covered).map(part => part.span)
+  Briefing {
+    gaps: gaps_along(flight, flight.span.without(covered)),
+    stretches: briefing.describe(flight, plan.airports, divided),
   }
-
-  gaps
 }
 
 // `after` is the same plan with more closures, which may be anywhere in any airport's list.

@@ -44,7 +44,7 @@ internal fn Airport.as_alternate(self) -> Alternate {
 }
 
 // The diversions from every point of one leg to one airport.
-data Diversion { leg: Leg, to: Point, limits: Limits }
+pub data Diversion { leg: Leg, to: Point, limits: Limits }
 
 fn Diversion.distance_nm(self, moment: Moment) -> F64 { @leg.distance_nm(moment, @to) }
 
@@ -89,10 +89,13 @@ fn Diversion.pieces(self) -> List<Span> {
   @leg.span.cut_at(@turning_angles().filter_map(angle => @leg.time_past(angle)))
 }
 
+spec fn Diversion.is_open(self, moment: Moment, closures: [Closure]) -> Bool {
+  every closure in closures { not (closure.from <= @arrival(moment) < closure.until) }
+}
+
 // The spec's rule for one airport, at one moment.
 spec fn Diversion.is_usable(self, moment: Moment, closures: [Closure]) -> Bool {
-  @is_in_reach(moment)
-    and every closure in closures { not (closure.from <= @arrival(moment) < closure.until) }
+  @is_in_reach(moment) and @is_open(moment, closures)
 }
 
 // What the cuts are for: within the piece, the limit and each end of a closure are crossed at most
@@ -104,25 +107,31 @@ spec fn Diversion.crosses_once(self, piece: Span, closures: [Closure]) -> Bool {
   }
 }
 
-// Returns the parts of one piece from which the airport is in reach, and open on arrival.
-fn Diversion.usable_in(self, piece: Span, closures: [Closure]) -> List<Span> {
-  claim if @crosses_once(piece, closures) {
+// Returns the part of each piece from which the airport is in reach, which may be empty.
+pub fn Diversion.pieces_in_reach(self) -> List<Span> {
+  var parts = @pieces()
+  for edit part in parts { part = part.part_where(moment => @is_in_reach(moment)) }
+  parts
+}
+
+// Returns the parts of one piece in reach from which the airport is open on arrival.
+fn Diversion.open_in(self, in_reach: Span, closures: [Closure]) -> List<Span> {
+  claim if @crosses_once(in_reach, closures) {
     every moment: Moment {
-      covers(result, moment) == (piece.has(moment) and @is_usable(moment, closures))
+      covers(result, moment) == (in_reach.has(moment) and @is_open(moment, closures))
     }
   }
 
-  in_reach = piece.part_where(moment => @is_in_reach(moment))
   if in_reach.is_empty() { return [] }
 
   first = @arrival(in_reach.start)
   last = @arrival(in_reach.end - 1us)
   var blocked = List<Span>()
   for at, closure in closures {
-    invariant if @crosses_once(piece, closures) {
+    invariant if @crosses_once(in_reach, closures) {
       every moment: Moment {
         if in_reach.has(moment) {
-          covers(blocked, moment) == not @is_usable(moment, closures[..at])
+          covers(blocked, moment) == not @is_open(moment, closures[..at])
         }
       }
     }
@@ -136,6 +145,10 @@ fn Diversion.usable_in(self, piece: Span, closures: [Closure]) -> List<Span> {
   in_reach.without(blocked)
 }
 
+pub fn Diversion.open_spans(self, pieces_in_reach: [Span], closures: [Closure]) -> List<Span> {
+  pieces_in_reach.flat_map(piece => @open_in(piece, closures))
+}
+
 spec fn Diversion.is_well_cut(self, closures: [Closure]) -> Bool {
   every piece in @pieces() { @crosses_once(piece, closures) }
 }
@@ -147,10 +160,10 @@ fn Diversion.usable_spans(self, closures: [Closure]) -> List<Span> {
     }
   }
 
-  @pieces().flat_map(piece => @usable_in(piece, closures))
+  @open_spans(@pieces_in_reach(), closures)
 }
 
-fn nearby(leg: Leg, limits: Limits) -> Cap {
+pub fn nearby(leg: Leg, limits: Limits) -> Cap {
   leg.arc.surroundings(sphere.to_angle(limits.reach_nm()))
 }
 

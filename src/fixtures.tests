@@ -1,5 +1,6 @@
 // Short ways to write the parts of a plan, for the other tests.
 import random
+import ./coverage { Briefing, Gap, Plan }
 import ./diversion { Airport, Closure, Limits, Positive }
 import ./route { Waypoint }
 import ./spans { Span }
@@ -62,4 +63,29 @@ pub fn moments_in(span: Span) -> List<Moment> {
 pub fn moves_one_way(values: [F64], rounding: F64) -> Bool {
   steps = List.filled_by(values.size - 1, at => values[at + 1] - values[at])
   steps.all(step => step >= -rounding) or steps.all(step => step <= rounding)
+}
+
+// Briefs a plan, and expects that its stretches fill the flight, that no two in a row could be one,
+// and that the uncovered ones make up its gaps.
+pub fn checked_briefing(plan: Plan) -> Briefing {
+  briefing = coverage.brief(plan)
+  var reached = plan.waypoints[0].time, joined = List<Gap>()
+  for at, stretch in briefing.stretches {
+    expect stretch.start.time == reached and reached < stretch.end.time
+    reached = stretch.end.time
+    if briefing.stretches.get(at - 1) is some(before) {
+      expect before.status != stretch.status or before.airport != stretch.airport
+    }
+
+    if stretch.status == :covered { continue }
+    if edit joined.last() is some(last) and last.end == stretch.start {
+      last.end = stretch.end
+    } else {
+      joined.push(Gap { start: stretch.start, end: stretch.end })
+    }
+  }
+
+  expect reached == plan.waypoints[plan.waypoints.size - 1].time
+  expect briefing.gaps == joined and briefing.gaps == coverage.find_gaps(plan)
+  briefing
 }

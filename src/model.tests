@@ -2,8 +2,10 @@
 // moment at a time, by the textbook formulas in latitude and longitude, and calls none of the
 // library.
 import random
-import ./coverage { Airport, Closure, Gap, Limits, Plan, Position, Waypoint, find_gaps }
-import ./fixtures { made_distinct, takeoff }
+import ./coverage {
+  Airport, Closure, Gap, Limits, Plan, Position, Status, Stretch, Waypoint, find_gaps,
+}
+import ./fixtures { checked_briefing, made_distinct, takeoff }
 
 const radius_nm = 3440.069546436285
 
@@ -65,12 +67,17 @@ fn is_covered(plan: Plan, moment: Moment, error_nm: F64) -> Bool {
   here = position_at(plan.waypoints, moment)
   plan.airports.any(airport => {
     nm = angle_apart(here, airport.position) * radius_nm + error_nm
-    minutes = nm / plan.limits.speed_knots * 60.0
-    arrival = moment + ((minutes * 60e6).round().to_int() else panic("too long")) * 1us
-    nm <= plan.limits.max_distance_nm
-      and minutes <= plan.limits.max_minutes
-      and not airport.closures.any(closure => closure.from <= arrival < closure.until)
+    status_of(airport, nm, moment, plan.limits) == :covered
   })
+}
+
+// The status that a moment would have with only this airport, which is `nm` away.
+fn status_of(airport: Airport, nm: F64, moment: Moment, limits: Limits) -> Status {
+  minutes = nm / limits.speed_knots * 60.0
+  if nm > limits.max_distance_nm or minutes > limits.max_minutes { return :out_of_reach }
+  arrival = moment + ((minutes * 60e6).round().to_int() else panic("too long")) * 1us
+  is_closed = airport.closures.any(closure => closure.from <= arrival < closure.until)
+  if is_closed { :closed } else { :covered }
 }
 
 // The library may differ from the model only where two micrometers would change the model's answer.
@@ -291,5 +298,66 @@ test "adding a closure never removes or shortens a gap" (scene: Scene, seed: u32
   after = find_gaps(plan)
   for gap in before {
     expect after.any(wider => wider.start.time <= gap.start.time and gap.end.time <= wider.end.time)
+  }
+}
+
+const micrometer_nm = 1e-6 / 1852.0
+
+fn distance_nm(plan: Plan, index: Int, moment: Moment) -> F64 {
+  angle_apart(position_at(plan.waypoints, moment), plan.airports[index].position) * radius_nm
+}
+
+// Says that the stretch has the moment's status and airport, if distances are longer by `error_nm`.
+// Within 25 nanometers of a tie's edge, an airport may be on either side of it.
+fn is_verdict(plan: Plan, stretch: Stretch, moment: Moment, error_nm: F64) -> Bool {
+  chosen = stretch.airport?.index else return false
+  indexes = List.filled_by(plan.airports.size, at => at)
+  nms = indexes.map(at => distance_nm(plan, at, moment) + error_nm)
+  for status in [Status.covered, :closed, :out_of_reach] {
+    group =
+      indexes.filter(at => status_of(plan.airports[at], nms[at], moment, plan.limits) == status)
+    least = group.map(at => nms[at]).min() else continue
+    return stretch.status == status
+      and group.has(chosen)
+      and nms[chosen] - least <= 1.025 * micrometer_nm
+      and group.all(at => at >= chosen or nms[at] - least > 0.975 * micrometer_nm)
+  }
+
+  false
+}
+
+// The status has the same leeway as a gap has in `agrees`.
+fn fits(plan: Plan, stretch: Stretch, moment: Moment) -> Bool {
+  [0.0, -1.0, -2.0, 2.0].any(error => is_verdict(plan, stretch, moment, error * micrometer_nm))
+}
+
+// Returns moments across a stretch, with its first and last, and those on each side of a waypoint.
+fn moments_of(plan: Plan, stretch: Stretch) -> List<Moment> {
+  (start, end) = (stretch.start.time, stretch.end.time)
+  corners = plan.waypoints.flat_map(each => [each.time - 1us, each.time])
+  (List.filled_by(20, step => start + (end - start) / 20 * step) + [end - 1us] + corners)
+    .filter(moment => start <= moment < end)
+    .sorted()
+}
+
+test "each moment of a stretch has the model's status and airport" (scene: Scene, seed: u32) {
+  plan = random_plan(scene, each(Style.all), seed)
+  for stretch in checked_briefing(plan).stretches {
+    for moment in moments_of(plan, stretch) { expect fits(plan, stretch, moment) }
+  }
+}
+
+// Random airports are never this close to a tie, except for an instant.
+test "airports that are micrometers apart are chosen as the model says" (scene: Scene, seed: u32) {
+  var plan = random_plan(scene, :short, seed), rng = random.new(seed)
+  degrees = (each(2.0, 5.0, 1000.0) * micrometer_nm / radius_nm).to_degrees()
+  center = plan.airports[0].position
+  plan.airports = made_distinct((plan.airports + plan.airports).map(each => Airport {
+    ..each,
+    position: somewhere_near(edit rng, center, degrees),
+  }))
+
+  for stretch in checked_briefing(plan).stretches {
+    for moment in moments_of(plan, stretch) { expect fits(plan, stretch, moment) }
   }
 }
