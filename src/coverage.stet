@@ -27,6 +27,8 @@ pub type RepeatKind = repeats.RepeatKind
 pub type Stretch = briefing.Stretch
 pub type Status = parts.Status
 pub type NamedAirport = briefing.NamedAirport
+pub type DiversionLength = briefing.DiversionLength
+pub type Window = briefing.Window
 
 pub data Plan is Json { limits: Limits, waypoints: List<Waypoint>, airports: List<Airport> }
 
@@ -152,7 +154,11 @@ pub fn find_gaps(plan: Plan) -> List<Gap> fails RouteError | RepeatedAirport {
   gaps_along(flight, uncovered_spans(flight, plan.alternates(), plan.limits))
 }
 
-pub data Briefing { gaps: List<Gap>, stretches: List<Stretch> }
+pub data Briefing {
+  gaps: List<Gap>,
+  stretches: List<Stretch>,
+  longest_covered: DiversionLength?,  // The longest diversion of any covered stretch.
+}
 
 pub Briefing is Json { writes_null = true }
 
@@ -160,12 +166,14 @@ pub Briefing is Json { writes_null = true }
 pub fn brief(plan: Plan) -> Briefing fails RouteError | RepeatedAirport {
   flight = plan.checked_route()
   divided = parts.divide(flight, plan.alternates(), plan.limits)
+  stretches = briefing.describe(flight, plan.airports, plan.limits, divided)
 
   // Calling `find_gaps` would search every leg again, which is most of the work.
   covered = divided.filter(part => part.status == :covered).map(part => part.span)
   Briefing {
     gaps: gaps_along(flight, flight.span.without(covered)),
-    stretches: briefing.describe(flight, plan.airports, divided),
+    longest_covered: briefing.longest_covered(stretches),
+    stretches,
   }
 }
 

@@ -163,6 +163,24 @@ fn Diversion.usable_spans(self, closures: [Closure]) -> List<Span> {
   @open_spans(@pieces_in_reach(), closures)
 }
 
+pub fn Diversion.is_usable_at(self, moment: Moment, closures: [Closure]) -> Bool {
+  claim result == @is_usable(moment, closures)
+
+  arrival = @arrival(moment)
+  @is_in_reach(moment) and not closures.any(closure => closure.from <= arrival < closure.until)
+}
+
+// Returns the distances from some moments of the span on this leg, among which is the greatest.
+pub fn Diversion.extreme_distances(self, span: Span) -> List<F64> {
+  @pieces().flat_map(piece => piece.overlap(span).ends().map(moment => @distance_nm(moment)))
+}
+
+// Returns the arrivals from some moments of the span on this leg, among which are the earliest and
+// the latest. The airport has to be in reach all through it.
+pub fn Diversion.extreme_arrivals(self, span: Span) -> List<Moment> {
+  @pieces_in_reach().flat_map(piece => { piece.overlap(span).ends().map(end => @arrival(end)) })
+}
+
 pub fn nearby(leg: Leg, limits: Limits) -> Cap {
   leg.arc.surroundings(sphere.to_angle(limits.reach_nm()))
 }

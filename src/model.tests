@@ -332,10 +332,10 @@ fn fits(plan: Plan, stretch: Stretch, moment: Moment) -> Bool {
 }
 
 // Returns moments across a stretch, with its first and last, and those on each side of a waypoint.
-fn moments_of(plan: Plan, stretch: Stretch) -> List<Moment> {
+fn moments_of(plan: Plan, stretch: Stretch, steps: Size = 20) -> List<Moment> {
   (start, end) = (stretch.start.time, stretch.end.time)
   corners = plan.waypoints.flat_map(each => [each.time - 1us, each.time])
-  (List.filled_by(20, step => start + (end - start) / 20 * step) + [end - 1us] + corners)
+  (List.filled_by(steps, step => start + (end - start) / steps * step) + [end - 1us] + corners)
     .filter(moment => start <= moment < end)
     .sorted()
 }
@@ -359,5 +359,66 @@ test "airports that are micrometers apart are chosen as the model says" (scene: 
 
   for stretch in checked_briefing(plan).stretches {
     for moment in moments_of(plan, stretch) { expect fits(plan, stretch, moment) }
+  }
+}
+
+// Returns the greatest value at any moment of a stretch. It takes moments across the stretch, and
+// closes in on a peak between each two of them.
+fn peak(plan: Plan, stretch: Stretch, value: fn(Moment) -> F64) -> F64 {
+  moments = moments_of(plan, stretch, 4)
+  var best = value(moments[0])
+  for at, next in moments[1..] {
+    var low = moments[at], high = next
+    while high - low > 2us {
+      third = (high - low) / 3
+      if value(low + third) > value(high - third) { high -= third } else { low += third }
+    }
+
+    best = max(best, max(value(low + (high - low) / 2), value(next)))
+  }
+
+  best
+}
+
+test "a stretch has the model's longest diversion and window" (scene: Scene, seed: u32) {
+  plan = random_plan(scene, each(Style.all), seed)
+  for stretch in coverage.brief(plan).stretches {
+    index = stretch.airport?.index else panic("there are airports")
+    longest = stretch.longest else panic("it has an airport")
+    expect longest.nm.is_near(peak(plan, stretch, at => distance_nm(plan, index, at)), 1e-6)
+    expect (stretch.window is none) == (stretch.status != :covered)
+
+    window = stretch.window else continue
+    to = plan.airports[index].position
+    late = peak(plan, stretch, at => micros_late(plan, at, to, window.latest))
+    early = peak(plan, stretch, at => -micros_late(plan, at, to, window.earliest))
+    expect late.abs() <= 0.51 and early.abs() <= 0.51
+  }
+}
+
+// How long after `due` a diversion arrives, with no rounding.
+fn micros_late(plan: Plan, moment: Moment, to: Position, due: Moment) -> F64 {
+  nm = angle_apart(position_at(plan.waypoints, moment), to) * radius_nm
+  F64((moment - due).micros()) + nm / plan.limits.speed_knots * 3600e6
+}
+
+test "a stretch starts at an equal-time point just when the model says" (scene: Scene, seed: u32) {
+  plan = random_plan(scene, each(Style.all), seed)
+  stretches = coverage.brief(plan).stretches
+  expect not stretches[0].equal_time_point
+  for at, stretch in stretches[1..] {
+    both = [stretches[at], stretch].filter_map(each => each.airport?.index)
+    are_usable = both.all(index => [stretch.start.time - 1us, stretch.start.time].all(moment => {
+      nm = distance_nm(plan, index, moment)
+      limits = Limits {
+        ..plan.limits,
+        max_distance_nm: plan.limits.max_distance_nm + micrometer_nm,
+        max_minutes: plan.limits.max_minutes + micrometer_nm / plan.limits.speed_knots * 60.0,
+      }
+
+      status_of(plan.airports[index], nm, moment, limits) == :covered
+    }))
+
+    expect stretch.equal_time_point == (both[0] != both[1] and are_usable)
   }
 }

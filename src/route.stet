@@ -137,6 +137,14 @@ pub fn Route.new(waypoints: [Waypoint]) -> Route {
   Route { span: Span { start: waypoints[0].time, end: waypoints[waypoints.size - 1].time }, legs }
 }
 
+// Returns the legs that are flown at some moment of the span.
+pub fn Route.legs_during(self, span: Span) -> [Leg] {
+  require not span.is_empty()
+
+  rest = @legs[@legs.partition_point(leg => leg.span.end <= span.start)..]
+  rest[..rest.partition_point(leg => leg.span.start < span.end)]
+}
+
 // The aircraft's progress at one moment.
 pub data RoutePoint is Json {
   time: Moment,

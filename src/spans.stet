@@ -8,6 +8,11 @@ pub fn Span.has(self, moment: Moment) -> Bool { @start <= moment < @end }
 
 pub fn Span.is_empty(self) -> Bool { @end <= @start }
 
+// Returns the first moment and the last, unless the span is empty.
+pub fn Span.ends(self) -> List<Moment> {
+  if @is_empty() { [] } else { [@start, @end - 1us] }
+}
+
 pub spec fn covers(spans: [Span], moment: Moment) -> Bool {
   any span in spans { span.start <= moment < span.end }
 }
