@@ -176,9 +176,12 @@ pub fn Diversion.extreme_distances(self, span: Span) -> List<F64> {
 }
 
 // Returns the arrivals from some moments of the span on this leg, among which are the earliest and
-// the latest. The airport has to be in reach all through it.
+// the latest. The airport has to be in reach all through it. They're the arrivals that `open_in`
+// goes by, so a closure that's outside them blocks nothing, even where rounding decides.
 pub fn Diversion.extreme_arrivals(self, span: Span) -> List<Moment> {
-  @pieces_in_reach().flat_map(piece => { piece.overlap(span).ends().map(end => @arrival(end)) })
+  @pieces_in_reach().flat_map(piece => {
+    piece.overlap(span).ends().map(end => piece.steadied(end, moment => @arrival(moment)))
+  })
 }
 
 pub fn nearby(leg: Leg, limits: Limits) -> Cap {

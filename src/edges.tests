@@ -27,6 +27,14 @@ fn tilted(position: Position, seed: u32) -> Position {
   Position { lat: up.atan2(out.hypot(east)).to_degrees(), lon: east.atan2(out).to_degrees() }
 }
 
+fn tilted_plan(seed: u32, waypoints: [Waypoint], airports: [Airport], limits: Limits) -> Plan {
+  Plan {
+    limits,
+    waypoints: waypoints.map(flat => Waypoint { ..flat, position: tilted(flat.position, seed) }),
+    airports: airports.map(flat => Airport { ..flat, position: tilted(flat.position, seed) }),
+  }
+}
+
 // Returns each gap's start and end, as times since takeoff.
 fn tilted_gaps(
   seed: u32,
@@ -34,12 +42,7 @@ fn tilted_gaps(
   only: Airport,
   limits: Limits,
 ) -> List<(Duration, Duration)> {
-  plan = Plan {
-    limits,
-    waypoints: waypoints.map(flat => Waypoint { ..flat, position: tilted(flat.position, seed) }),
-    airports: [Airport { ..only, position: tilted(only.position, seed) }],
-  }
-
+  plan = tilted_plan(seed, waypoints, [only], limits)
   find_gaps(plan).map(gap => (gap.start.time - takeoff, gap.end.time - takeoff))
 }
 
@@ -173,4 +176,14 @@ test "a closure never shortens a gap, even where rounding decides" (seed: u32, l
   after =
     tilted_gaps(seed, route, ahead(-0.5, each([first, added], [added, first])), reaching(30.0))
   expect before.all(gap => after.any(wider => wider.0 <= gap.0 and gap.1 <= wider.1))
+}
+
+test "a closure outside the windows makes no gap, even where rounding decides" (
+  seed: u32,
+  legs: LegCount,
+) {
+  // The second airport is nearer, and takes over twice, so stretches end in the middle of legs.
+  airports = [ahead(-0.5, []), airport(0.0, 0.0, [closed(20m, 100m), closed(130m, 9h)])]
+  plan = tilted_plan(seed, eastbound(legs), airports, reaching(30.0))
+  expect find_gaps(fixtures.closed_outside_windows(plan)) == []
 }

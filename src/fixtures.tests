@@ -89,3 +89,19 @@ pub fn checked_briefing(plan: Plan) -> Briefing {
   expect briefing.gaps == joined and briefing.gaps == coverage.find_gaps(plan)
   briefing
 }
+
+// Returns the plan with every airport closed at all times that are in none of its windows.
+pub fn closed_outside_windows(take plan: Plan) -> Plan {
+  stretches = checked_briefing(plan).stretches
+  always = Span { start: takeoff - 1_000_000h, end: takeoff + 1_000_000h }
+  for at in 0..plan.airports.size {
+    needed = stretches
+      .filter(stretch => stretch.airport?.index == at)
+      .filter_map(stretch => stretch.window)
+      .map(window => Span { start: window.earliest, end: window.latest + 1us })
+    plan.airports[at].closures += always.without(needed)
+      .map(free => Closure { from: free.start, until: free.end })
+  }
+
+  plan
+}

@@ -422,3 +422,8 @@ test "a stretch starts at an equal-time point just when the model says" (scene: 
     expect stretch.equal_time_point == (both[0] != both[1] and are_usable)
   }
 }
+
+test "closing every airport outside its windows changes no gap" (scene: Scene, seed: u32) {
+  plan = random_plan(scene, each(Style.all), seed)
+  expect find_gaps(fixtures.closed_outside_windows(plan)) == find_gaps(plan)
+}

@@ -103,6 +103,27 @@ pub fn Span.part_where(self, holds: pure fn(Moment) -> Bool) -> Span {
   if holds_at_first { Span { start: @start, end: after } } else { Span { start: after, end: @end } }
 }
 
+// Returns a time that should move only one way through the span, with any flicker from rounding
+// ironed out. It halves as `part_where` does, so for any deadline, it's on the side of it where
+// `part_where` would put this moment.
+pub fn Span.steadied(self, moment: Moment, time_at: pure fn(Moment) -> Moment) -> Moment {
+  var before = @start, after = @end - 1us
+  var at_before = time_at(before), at_after = time_at(after)
+  while before < moment < after {
+    middle = before + (after - before) / 2
+    at_middle = max(min(at_before, at_after), min(time_at(middle), max(at_before, at_after)))
+    if middle <= moment {
+      before = middle
+      at_before = at_middle
+    } else {
+      after = middle
+      at_after = at_middle
+    }
+  }
+
+  if moment == before { at_before } else { at_after }
+}
+
 // Returns the first moment at which a condition holds, if any. The condition has to change at most
 // once before `cut`, and at most once from then on.
 pub fn Span.first_where(self, cut: Moment, holds: pure fn(Moment) -> Bool) -> Moment? {

@@ -62,3 +62,15 @@ test "the first moment of a condition that comes and goes is found, on either si
   ticks = List.filled_by(8, at => at + 2).filter(tick => (from <= tick < until) == is_inside)
   expect found == ticks.first().map(tick => moment(tick))
 }
+
+test "a steadied time is past a deadline just where halving says, however it flickers" (
+  times: [Tick; 11],
+  deadline: Tick,
+) {
+  whole = span(0, each(1..12))
+  late = whole.part_where(at => moment(times[at.micros()]) >= moment(deadline))
+  for tick in 0..whole.end.micros() {
+    steady = whole.steadied(moment(tick), at => moment(times[at.micros()]))
+    expect (steady >= moment(deadline)) == late.has(moment(tick))
+  }
+}
