@@ -1,25 +1,43 @@
-// The command that drives the library: it reads a plan in JSON, and prints the plan's gaps.
+// The command that drives the library: it reads a plan in JSON, and prints its gaps or its
+// briefing.
 import cli
 import io
 import json
 import system
-import ./coverage { Gap, Plan }
+import ./coverage { Plan }
 import ./report
 
 // Lists the stretches of a flight where no open airport is within the diversion limits. Exits with
 // 0 if there are none, 1 if there are some, 2 if the plan is refused, and 3 if output was lost.
 data Options {
   plan: cli.FileOrDash?,  // the plan, in JSON (standard input if there's none)
-  as_json: Bool,          // print the gaps as JSON
+  as_json: Bool,          // print the report as JSON
+  briefing: Bool,         // also say where to divert at each moment, and why each gap is there
 }
 
 Options is cli.Cli { plan as "PLAN", as_json as "--json" }
 
-fn gaps_in(file: cli.FileOrDash?) -> List<Gap> {
-  source = io.reader_or_stdin(file?.path()).read_all()
+data Answer { output: Text, has_gaps: Bool }
+
+fn answer(options: Options) -> Answer {
+  source = io.reader_or_stdin(options.plan?.path()).read_all()
 
   // It's read strictly, since a misspelled "closures" would otherwise leave an airport open.
-  coverage.find_gaps(json.decode_strict<Plan>(source))
+  plan = json.decode_strict<Plan>(source)
+  if options.briefing {
+    found = coverage.brief(plan)
+    output = if options.as_json {
+      report.briefing_as_json(found)
+    } else {
+      report.briefing_as_text(found)
+    }
+
+    return Answer { output, has_gaps: not found.gaps.is_empty() }
+  }
+
+  gaps = coverage.find_gaps(plan)
+  output = if options.as_json { report.as_json(gaps) } else { report.as_text(gaps) }
+  Answer { output, has_gaps: not gaps.is_empty() }
 }
 
 fn report_error(exit_code: u8, message: Str) -> u8 {
@@ -28,8 +46,7 @@ fn report_error(exit_code: u8, message: Str) -> u8 {
 
 fn main() -> u8 {
   options = cli.read<Options>("diversion") catch e { return cli.report(e) }
-  gaps = gaps_in(options.plan) catch e { return report_error(2, "{e}") }
-  output = if options.as_json { report.as_json(gaps) } else { report.as_text(gaps) }
+  Answer { output, has_gaps } = answer(options) catch e { return report_error(2, "{e}") }
   io.write_stdout(output) catch e { return report_error(3, "the output is incomplete: {e}") }
-  if gaps.is_empty() { 0 } else { 1 }
+  if has_gaps { 1 } else { 0 }
 }

@@ -1,7 +1,7 @@
 // These tests run the real main on a simulated machine.
 import json
 import server/scenarios { CommandResult, run_command, start_command }
-import ./coverage { Airport, Closure, Latitude, Longitude, Position }
+import ./coverage { Airport, Briefing, Closure, Gap, Latitude, Longitude, Position }
 
 // East along the equator and over the antimeridian. The airport is 12 minutes away for each degree
 // flown, so its closure blocks the diversions from 30 minutes to 50, which is from 5 degrees to 8⅓.
@@ -70,8 +70,10 @@ test "the JSON holds the library's gaps exactly" with scenarios {
 
 // Expects the plan to be refused with this message, once `right` is replaced by `wrong`.
 fn expect_refusal(right: Str, wrong: Str, message: Str) {
-  expect run_command("", input: plan.replace(right, wrong))
-    == CommandResult { exit_code: 2, stderr: "diversion: {message}\n" }
+  for flags in ["", "--briefing"] {
+    expect run_command(flags, input: plan.replace(right, wrong))
+      == CommandResult { exit_code: 2, stderr: "diversion: {message}\n" }
+  }
 }
 
 test "a number that's out of range is refused" with scenarios {
@@ -206,7 +208,7 @@ fn refused_as_repeat(later: Int, what: Str, earlier: Int) -> CommandResult {
 
 test "a second entry for a new closure is refused, and doesn't hide a gap" with scenarios {
   again = Airport { ..named("Midway", 28.2, -177.38), closures: [evening_closure()] }
-  flags = each("", "--json")
+  flags = each("", "--json", "--briefing", "--briefing --json")
   with_tool(() => {
     expect run_command(flags, input: pacific_and(again))
       == refused_as_repeat(4, "both the name and the position", 2)
@@ -214,7 +216,7 @@ test "a second entry for a new closure is refused, and doesn't hide a gap" with 
 }
 
 test "a repeated name is refused, and so is a repeated position" with scenarios {
-  flags = each("", "--json")
+  flags = each("", "--json", "--briefing", "--briefing --json")
   with_tool(() => {
     expect run_command(flags, input: pacific_and(named(" MIDWAY", 28.2017, -177.3806)))
       == refused_as_repeat(4, "the name", 2)
@@ -298,9 +300,62 @@ test "a file that can't be read is refused" with scenarios {
 }
 
 test "a report that can't be written exits with 3" with scenarios {
+  arguments = each("plan.json", "--briefing plan.json")
   with_tool(() => {
-    process = start_command("plan.json")
+    process = start_command(arguments)
     process.close_output()
     expect process.wait_for_exit(1m) == 3
+  })
+}
+
+const pacific_briefing: Str = embed "../examples/pacific-briefing.txt"
+
+test "a briefing is the usual report, and then each stretch" with scenarios {
+  with_tool(() => {
+    expect run_command("--briefing", input: pacific)
+      == CommandResult { exit_code: 1, stdout: pacific_briefing }
+    expect pacific_briefing.starts_with(run_command("", input: pacific).stdout)
+  })
+}
+
+test "a briefing with no gaps exits with 0" with scenarios {
+  covered = plan.replace("06T11:30", "05T11:30").replace("06T13:30", "05T13:30")
+  with_tool(() => {
+    result = run_command("--briefing", input: covered)
+    expect result.exit_code == 0 and result.stdout.starts_with("No gaps")
+    expect run_command("--briefing --json", input: covered).exit_code == 0
+  })
+}
+
+test "a line break in a name adds no line, and the JSON has the name as given" with scenarios {
+  broken = pacific.replace("Narita", `Nar\nita`)
+  with_tool(() => {
+    expect run_command("--briefing", input: broken).stdout
+      == pacific_briefing.replace("Narita", `Nar\nita`)
+    result = run_command("--briefing --json", input: broken)
+    found = json.decode_strict<Briefing>(result.stdout)
+    expect result.exit_code == 1 and found == coverage.brief(json.decode<Plan>(broken))
+    expect found.stretches[0].airport?.name == "Nar\nita"
+  })
+}
+
+test "a briefing with no airports has nulls, and no longest covered diversion" with scenarios {
+  input = json.encode(Plan { ..json.decode<Plan>(plan), airports: [] })
+  with_tool(() => {
+    result = run_command("--briefing --json", input: input)
+    expect result.exit_code == 1
+    expect result.stdout.words()
+      .list()
+      .join("")
+      .ends_with(
+        `"status":"out_of_reach","airport":null,"equal_time_point":false,`
+          + `"longest":null,"window":null}],"longest_covered":null}`
+      )
+    expect run_command("--briefing", input: input).stdout.ends_with("""
+      Stretch 1: out of reach, in Gap 1; the plan has no airports
+        from 2027-01-06T10:00:00.000000Z  0.000000N 174.000000E  0.000 nm along the route
+        to   2027-01-06T12:00:00.000000Z  0.000000N 166.000000W  1200.811 nm along the route
+
+      """)
   })
 }

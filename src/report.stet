@@ -1,6 +1,6 @@
-// The command's two ways of showing gaps: for a person, and as JSON.
+// The command's two ways of showing gaps or a briefing: for a person, and as JSON.
 import json { Json }
-import ./coverage { Gap, RoutePoint }
+import ./coverage { Briefing, DiversionLength, Gap, RoutePoint, Stretch }
 
 pub fn as_text(gaps: [Gap]) -> Text {
   if gaps.is_empty() {
@@ -48,3 +48,59 @@ fn degrees_text(degrees: F64, positive: Str, negative: Str) -> Text {
 data JsonReport is Json { gaps: List<Gap> }
 
 pub fn as_json(gaps: [Gap]) -> Text { json.pretty(json.encode(JsonReport { gaps })) + "\n" }
+
+pub fn briefing_as_json(briefing: Briefing) -> Text { json.pretty(json.encode(briefing)) + "\n" }
+
+pub fn briefing_as_text(briefing: Briefing) -> Text {
+  var text = as_text(briefing.gaps)
+  for at, stretch in briefing.stretches {
+    text.add("\nStretch {at + 1}: {heading(stretch, briefing.gaps)}\n")
+    if stretch.equal_time_point { text.add("  starts at an equal-time point\n") }
+    text.add("  from {point_text(stretch.start)}\n")
+    text.add("  to   {point_text(stretch.end)}\n")
+    if stretch.longest is some(longest) {
+      text.add("  longest diversion: {length_text(longest)}\n")
+    }
+
+    if stretch.window is some(window) {
+      text.add("  arrival window: {time_text(window.earliest)} to {time_text(window.latest)}\n")
+    }
+  }
+
+  if briefing.longest_covered is some(longest) {
+    text.add("\nLongest covered diversion: {length_text(longest)}\n")
+  }
+
+  text
+}
+
+// The name comes last, so that nothing in it can pass for the status or the gap.
+fn heading(stretch: Stretch, gaps: [Gap]) -> Text {
+  gap = gaps.partition_point(each => each.start.time <= stretch.start.time)
+  named = stretch.airport else return "out of reach, in Gap {gap}; the plan has no airports"
+  airport = "airports[{named.index}], {escaped(named.name)}"
+  match stretch.status {
+    :covered => "covered by {airport}"
+    :closed => "closed on arrival, in Gap {gap}; the nearest is {airport}"
+    :out_of_reach => "out of reach, in Gap {gap}; the nearest is {airport}"
+  }
+}
+
+fn escaped(name: Str) -> Text {
+  var text = ""
+  for char in name.chars {
+    match char {
+      '\n' => text.add("\\n")
+      '\r' => text.add("\\r")
+      '\t' => text.add("\\t")
+      _ if char.is_unsafe_to_print() => text.add("\\u\{{Int(char).hex(4)}}")
+      else => text.push_char(char)
+    }
+  }
+
+  text
+}
+
+fn length_text(length: DiversionLength) -> Text {
+  "{length.nm.to_fixed(3)} nm, {length.minutes.to_fixed(3)} minutes"
+}

@@ -82,3 +82,10 @@ test "a time outside the years 0 to 9999 isn't printed as another one" {
   expect point_text(point(year_10_000 + 20ms - takeoff, 0.0, 0.0, 0.0))
     .starts_with("+010000-01-01T00:00:00.020000Z  ")
 }
+
+test escaped {
+  "Nadi, Faʻaʻā"           => "Nadi, Faʻaʻā"
+  "a\nb\r\tc"              => `a\nb\r\tc`
+  "\u{0}\u{1b}[2K\u{7f}"   => `\u{0000}\u{001b}[2K\u{007f}`
+  "\u{85}\u{2028}\u{202e}" => `\u{0085}\u{2028}\u{202e}`
+}
