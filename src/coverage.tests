@@ -292,4 +292,5 @@ test "any plan at all gives gaps in order, or is refused for a reason" (sample: 
 
   expect found.flat_map(gap => [gap.start.flown_nm, gap.end.flown_nm]).is_sorted()
   expect found.all(gap => gap.duration() > 0s and gap.length_nm().is_finite())
+  expect fixtures.checked_briefing(plan).gaps == found
 }

@@ -187,3 +187,35 @@ test "a closure outside the windows makes no gap, even where rounding decides" (
   plan = tilted_plan(seed, eastbound(legs), airports, reaching(30.0))
   expect find_gaps(fixtures.closed_outside_windows(plan)) == []
 }
+
+// Returns each stretch's airport. Along `eastbound`, the second airport is nearer by `lead`
+// degrees.
+fn tilted_choices(
+  seed: u32,
+  route: [Waypoint],
+  lead: F64,
+  limits: Limits,
+  closures: [Closure],
+) -> List<Int> {
+  airports = [airport(0.0, 20.0 + lead, closures), airport(0.0, 20.0, closures)]
+  fixtures.checked_briefing(tilted_plan(seed, route, airports, limits)).stretches
+    .filter_map(stretch => stretch.airport?.index)
+}
+
+test "a route that stays in a tie, or just out of one, is one stretch of any status" (
+  seed: u32,
+  legs: LegCount,
+) {
+  limits = reaching(each(30.0, 1.0))
+  closures = [closed(0h, each(1h, 9h))]
+  expect tilted_choices(seed, eastbound(legs), micrometer - rounding, limits, closures) == [0]
+  expect tilted_choices(seed, eastbound(legs), micrometer + rounding, limits, closures) == [1]
+}
+
+test "on the edge of a tie, only that stretch is in doubt" (seed: u32, legs: LegCount) {
+  found = tilted_choices(seed, with_lead_in_and_out(legs), micrometer, reaching(30.0), [])
+  expect found.first() == 0 and found.last() == 0
+
+  // The choice may change at each waypoint, at each leg's turn, and once on either side of that.
+  expect found.size <= 4 * (legs + 2)
+}

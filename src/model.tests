@@ -264,20 +264,23 @@ fn turned(position: Position, degrees: F64) -> Position {
   Position { lat: position.lat, lon: wrapped(position.lon + degrees) }
 }
 
+fn with_antimeridian_at(plan: Plan, percent: u8) -> Plan {
+  crossing = takeoff + (landing(plan) - takeoff) / 100 * (Int(percent) % 101)
+  degrees = 180.0 - position_at(plan.waypoints, crossing).lon
+  var moved_plan = copy plan
+  for edit each in moved_plan.waypoints { each.position = turned(each.position, degrees) }
+  for edit each in moved_plan.airports { each.position = turned(each.position, degrees) }
+  moved_plan
+}
+
 test "turning the globe, to put the antimeridian anywhere on the route, changes no gap" (
   scene: Scene,
   seed: u32,
   percent: u8,
 ) {
   plan = random_plan(scene, each(Style.all), seed)
-  crossing = takeoff + (landing(plan) - takeoff) / 100 * (Int(percent) % 101)
-  degrees = 180.0 - position_at(plan.waypoints, crossing).lon
-  var moved_plan = copy plan
-  for edit each in moved_plan.waypoints { each.position = turned(each.position, degrees) }
-  for edit each in moved_plan.airports { each.position = turned(each.position, degrees) }
-
   before = find_gaps(plan)
-  after = find_gaps(moved_plan)
+  after = find_gaps(with_antimeridian_at(plan, percent))
   expect after.size == before.size
   for at, gap in before {
     expect (after[at].start.time - gap.start.time).abs() <= 1us
@@ -426,4 +429,16 @@ test "a stretch starts at an equal-time point just when the model says" (scene: 
 test "closing every airport outside its windows changes no gap" (scene: Scene, seed: u32) {
   plan = random_plan(scene, each(Style.all), seed)
   expect find_gaps(fixtures.closed_outside_windows(plan)) == find_gaps(plan)
+}
+
+test "turning the globe changes no stretch" (scene: Scene, seed: u32, percent: u8) {
+  plan = random_plan(scene, each(Style.all), seed)
+  before = coverage.brief(plan).stretches
+  after = coverage.brief(with_antimeridian_at(plan, percent)).stretches
+  expect after.size == before.size
+  for at, stretch in before {
+    expect after[at].status == stretch.status and after[at].airport == stretch.airport
+    expect fits(plan, after[at], after[at].start.time)
+      and fits(plan, after[at], after[at].end.time - 1us)
+  }
 }

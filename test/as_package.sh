@@ -13,12 +13,12 @@ stet run > out
 echo '2027-01-15T10:32:07.286038Z to 2027-01-15T15:00:00.000Z: 2113 nm' | diff - out
 
 # A caller can do all that the command does: read a plan, refuse a number that's out of range, tell
-# the refusals of a route apart, find a repeated airport, and write the gaps.
+# the refusals of a route apart, find a repeated airport, and write the gaps or a briefing.
 cat > src/main.stet <<'END'
 import json
 import planning/coverage {
   Airport, Closure, Gap, Latitude, Longitude, Plan, Positive, RepeatKind, RepeatedAirport,
-  RouteError, RoutePoint,
+  RouteError, RoutePoint, Briefing, DiversionLength, NamedAirport, Status, Stretch, Window,
 }
 
 fn gaps_in(source: Str) -> List<Gap> { coverage.find_gaps(json.decode_strict<Plan>(source)) }
@@ -58,6 +58,30 @@ test "a second entry for Midway is a failure that holds both places in the list"
   evening = json.decode<Closure>(`{"from": "2027-01-06T20:00:00Z", "until": "2027-01-06T21:00:00Z"}`)
   plan.airports.push(Airport { ..plan.airports[2], closures: [evening] })
   expect repeat_in(plan) == (2, 4, :same_name_and_position)
+}
+
+fn facts(stretch: Stretch) -> (Status, Text, Bool, Text) {
+  airport: NamedAirport = stretch.airport else panic("there are airports")
+  longest: DiversionLength = stretch.longest else panic("there are airports")
+  (stretch.status, airport.name, stretch.equal_time_point, longest.nm.to_fixed(3))
+}
+
+test "the example's briefing can be read and written" {
+  briefing: Briefing = coverage.brief(json.decode_strict<Plan>(example))
+  expect briefing.gaps == gaps_in(example)
+  expect briefing.stretches.map(stretch => facts(stretch)) == [
+    (:covered, "Narita", false, "900.000"),
+    (:out_of_reach, "Narita", false, "983.549"),
+    (:out_of_reach, "Wake Island", false, "983.549"),
+    (:covered, "Wake Island", false, "900.000"),
+    (:covered, "Midway", true, "860.134"),
+    (:closed, "Midway", false, "246.837"),
+    (:covered, "Honolulu", false, "900.000"),
+  ]
+  window: Window = briefing.stretches[4].window else panic("it's covered")
+  expect "{window.latest}" == "2027-01-06T14:59:59.999998Z"
+  expect briefing.longest_covered?.minutes.to_fixed(3) == "135.000"
+  expect json.decode<Briefing>(json.encode(briefing)) == briefing
 }
 
 fn main() {}

@@ -32,6 +32,8 @@ expect_exit 1 "$PROGRAM" "$example"
 diff expected out
 expect_exit 1 "$PROGRAM" < "$example"
 diff expected out
+expect_exit 1 "$PROGRAM" --briefing "$example"
+diff "${example%.json}-briefing.txt" out
 
 sed 's/"max_distance_nm": 900/"max_distance_nm": 1200/; s/T15:00/T17:00/' "$example" > covered.json
 expect_exit 0 "$PROGRAM" covered.json
