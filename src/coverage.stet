@@ -99,11 +99,17 @@ fn Plan.checked_route(self) -> Route {
 
 fn gaps_along(flight: Route, uncovered: [Span]) -> List<Gap> {
   claim result.map(gap => gap.span()) == uncovered
+  claim every gap in result { flight.passes(gap.start) and flight.passes(gap.end) }
 
-  uncovered.map(span => Gap {
-    start: flight.progress_at(span.start),
-    end: flight.progress_at(span.end),
-  })
+  var gaps = List<Gap>()
+  for at, span in uncovered {
+    invariant gaps.map(gap => gap.span()) == uncovered[..at]
+    invariant every gap in gaps { flight.passes(gap.start) and flight.passes(gap.end) }
+
+    gaps.push(Gap { start: flight.progress_at(span.start), end: flight.progress_at(span.end) })
+  }
+
+  gaps
 }
 
 // Returns every gap, in flight order. It fails with a RouteError if the waypoints aren't a route,

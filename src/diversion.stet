@@ -107,10 +107,16 @@ spec fn Diversion.crosses_once(self, piece: Span, closures: [Closure]) -> Bool {
   }
 }
 
+fn Diversion.reach_in(self, piece: Span) -> Span {
+  piece.part_where(moment => @is_in_reach(moment))
+}
+
 // Returns the part of each piece from which the airport is in reach, which may be empty.
 pub fn Diversion.pieces_in_reach(self) -> List<Span> {
+  claim result == @pieces().map(piece => @reach_in(piece))
+
   var parts = @pieces()
-  for edit part in parts { part = part.part_where(moment => @is_in_reach(moment)) }
+  for edit part in parts { part = @reach_in(part) }
   parts
 }
 
@@ -146,11 +152,27 @@ fn Diversion.open_in(self, in_reach: Span, closures: [Closure]) -> List<Span> {
 }
 
 pub fn Diversion.open_spans(self, pieces_in_reach: [Span], closures: [Closure]) -> List<Span> {
+  claim if every piece in pieces_in_reach { @crosses_once(piece, closures) } {
+    every moment: Moment {
+      covers(result, moment) == (covers(pieces_in_reach, moment) and @is_open(moment, closures))
+    }
+  }
+
   pieces_in_reach.flat_map(piece => @open_in(piece, closures))
 }
 
 spec fn Diversion.is_well_cut(self, closures: [Closure]) -> Bool {
   every piece in @pieces() { @crosses_once(piece, closures) }
+}
+
+proof fn reach_is_exact(diversion: Diversion, piece: Span, closures: [Closure]) {
+  require diversion.crosses_once(piece, closures)
+
+  spec part = diversion.reach_in(piece)
+  claim diversion.crosses_once(part, closures)
+  claim every moment: Moment {
+    part.has(moment) == (piece.has(moment) and diversion.is_in_reach(moment))
+  }
 }
 
 fn Diversion.usable_spans(self, closures: [Closure]) -> List<Span> {
@@ -160,7 +182,23 @@ fn Diversion.usable_spans(self, closures: [Closure]) -> List<Span> {
     }
   }
 
-  @open_spans(@pieces_in_reach(), closures)
+  in_reach = @pieces_in_reach()
+  spec pieces = @pieces()
+  prove if @is_well_cut(closures) {
+    (every part in in_reach { @crosses_once(part, closures) }) and every moment: Moment {
+      covers(in_reach, moment) == (@leg.span.has(moment) and @is_in_reach(moment))
+    }
+  } by {
+    prove every at, piece in pieces {
+      @crosses_once(in_reach[at], closures) and every moment: Moment {
+        in_reach[at].has(moment) == (piece.has(moment) and @is_in_reach(moment))
+      }
+    } by {
+      reach_is_exact(self, piece, closures)
+    }
+  }
+
+  @open_spans(in_reach, closures)
 }
 
 pub fn Diversion.is_usable_at(self, moment: Moment, closures: [Closure]) -> Bool {
@@ -208,8 +246,20 @@ pub spec fn geometry_holds(leg: Leg, alternates: [Alternate], limits: Limits) ->
   }
 }
 
+// Says that the search finds the airport usable, whether or not the cuts and the skipping are
+// right.
+pub spec fn Alternate.is_found_usable(self, leg: Leg, limits: Limits, moment: Moment) -> Bool {
+  opaque
+  nearby(leg, limits).has(@point)
+    and covers(Diversion { leg, to: @point, limits }.usable_spans(@closures), moment)
+}
+
 // Returns when each airport is usable during the leg. The spans overlap, and are in no order.
 pub fn usable_spans(leg: Leg, alternates: [Alternate], limits: Limits) -> List<Span> {
+  claim every moment: Moment {
+    covers(result, moment) == any each in alternates { each.is_found_usable(leg, limits, moment) }
+  }
+
   claim if geometry_holds(leg, alternates, limits) {
     every moment: Moment {
       covers(result, moment) == can_divert(leg, alternates, limits, moment)
@@ -219,6 +269,11 @@ pub fn usable_spans(leg: Leg, alternates: [Alternate], limits: Limits) -> List<S
   cap = nearby(leg, limits)
   var usable = List<Span>()
   for at, alternate in alternates {
+    invariant every moment: Moment {
+      covers(usable, moment)
+        == any each in alternates[..at] { each.is_found_usable(leg, limits, moment) }
+    }
+
     invariant if geometry_holds(leg, alternates, limits) {
       every moment: Moment {
         covers(usable, moment) == can_divert(leg, alternates[..at], limits, moment)

@@ -11,14 +11,25 @@ import ./sphere { Point }
 // An airport, by its index in the plan, and a span in which it may be chosen.
 pub data Candidate { airport: Int, point: Point, span: Span }
 
+spec fn Candidate.is_among(self, candidates: [Candidate]) -> Bool {
+  any each in candidates { identical(each, self) }
+}
+
 // The airport is none if there's no candidate at any moment of the span.
 pub data Choice { airport: Int?, span: Span }
 
 // Of airports that are within this micrometer of the nearest, the first in the plan is chosen.
 const tie_nm = 1e-6 / 1852.0
 
-// Says that `a` is nearer than `b` by more than a tie.
+// Says that `a` is nearer than `b` by over a micrometer.
+pub spec fn is_nearer(leg: Leg, a: Point, b: Point, moment: Moment) -> Bool {
+  opaque
+  leg.distance_nm(moment, a) + 1e-6 / 1852.0 < leg.distance_nm(moment, b)
+}
+
 fn beats(leg: Leg, a: Point, b: Point, moment: Moment) -> Bool {
+  claim result == is_nearer(leg, a, b, moment)
+
   leg.distance_nm(moment, a) + tie_nm < leg.distance_nm(moment, b)
 }
 
@@ -33,13 +44,60 @@ fn turning_time(leg: Leg, a: Point, b: Point) -> Moment {
   leg.time_past(leg.arc.turn_of_difference(a, b).floor_mod(pi)) else leg.span.end
 }
 
+spec fn is_turn_right(leg: Leg, a: Point, b: Point) -> Bool {
+  spans.changes_once_each_side(
+    leg.span,
+    turning_time(leg, a, b),
+    moment => beats(leg, a, b, moment),
+  )
+}
+
+spec fn is_quick_test_right(leg: Leg, a: Point, b: Point, span: Span) -> Bool {
+  opaque
+  if leg.span.start <= span.start
+      and span.end <= leg.span.end
+      and clearly_beats(b, a, leg.point_at(span.start))
+      and clearly_beats(b, a, leg.point_at(span.end)) {
+    never_beats(leg, a, b, span)
+  } else {
+    true
+  }
+}
+
+// All that the proofs take on trust about comparing two airports. It rests on trigonometry in
+// floats, so it's tested and not proved.
+pub spec fn compares_well(leg: Leg, a: Point, b: Point) -> Bool {
+  opaque
+  is_turn_right(leg, a, b) and every span: Span { is_quick_test_right(leg, a, b, span) }
+}
+
+pub spec fn all_compare_well(leg: Leg, candidates: [Candidate]) -> Bool {
+  every a in candidates {
+    every b in candidates { compares_well(leg, a.point, b.point) }
+  }
+}
+
+pub spec fn never_beats(leg: Leg, a: Point, b: Point, span: Span) -> Bool {
+  every moment: Moment {
+    if span.has(moment) { not is_nearer(leg, a, b, moment) }
+  }
+}
+
 // The two differ only in a tie. Then it's the nearest that keeps airports earlier in the plan out.
 data Leaders { chosen: Candidate, nearest: Candidate }
 
 fn leaders_at(leg: Leg, candidates: [Candidate], moment: Moment) -> Leaders? {
+  claim (result is none) == every each in candidates { not each.span.has(moment) }
+  claim if result is some(found) {
+    found.chosen.span.has(moment) and found.chosen.is_among(candidates)
+  }
+
   here = leg.point_at(moment)
   var contenders = List<Candidate>()
-  for candidate in candidates {
+  for at, candidate in candidates {
+    invariant contenders.is_empty() == every done in candidates[..at] { not done.span.has(moment) }
+    invariant every kept in contenders { kept.span.has(moment) and kept.is_among(candidates) }
+
     if contenders.last() is some(last) and clearly_beats(last.point, candidate.point, here) {
       continue
     }
@@ -56,6 +114,16 @@ fn leaders_at(leg: Leg, candidates: [Candidate], moment: Moment) -> Leaders? {
 // Returns the first moment of the span at which the rival beats the chosen airport, or is earlier
 // in the plan and ties with the nearest.
 fn Leaders.first_upset(self, leg: Leg, rival: Candidate, span: Span) -> Moment? {
+  claim if result is some(upset) { span.has(upset) }
+  claim if leg.span.start <= span.start
+      and span.end <= leg.span.end
+      and compares_well(leg, rival.point, @chosen.point) {
+    never_beats(leg, rival.point, @chosen.point, Span {
+      start: span.start,
+      end: result else span.end,
+    })
+  }
+
   (chosen, nearest) = (@chosen.point, @nearest.point)
   overtakes = span.first_where(
     turning_time(leg, rival.point, chosen),
@@ -70,10 +138,37 @@ fn Leaders.first_upset(self, leg: Leg, rival: Candidate, span: Span) -> Moment? 
   ties else overtakes
 }
 
+// Says that the airport is a candidate all through the span, and that if the comparisons are right,
+// no other is nearer by over a micrometer.
+pub spec fn is_nearest(leg: Leg, candidates: [Candidate], airport: Int, span: Span) -> Bool {
+  any each in candidates {
+    each.airport == airport
+      and each.span.overlap(span) == span
+      and (not all_compare_well(leg, candidates) or every rival in candidates {
+        never_beats(leg, rival.point, each.point, rival.span.overlap(span))
+      })
+  }
+}
+
+spec fn is_place_at(leg: Leg, moment: Moment, place: Point) -> Bool {
+  opaque
+  identical(place, leg.point_at(moment))
+}
+
 // Returns the choice at the start of the span, and a first part of the span in which it stands. The
 // next choice may be the same. This is slow if each candidate takes over sooner than the one
 // before.
 pub fn choose(leg: Leg, candidates: [Candidate], span: Span) -> Choice {
+  require leg.span.start <= span.start < span.end <= leg.span.end
+
+  spec is_well_compared = all_compare_well(leg, candidates)
+  claim span.start == result.span.start and span.start < result.span.end <= span.end
+  claim if result.airport is some(airport) {
+    is_nearest(leg, candidates, airport, result.span)
+  } else {
+    every each in candidates { each.span.overlap(result.span).is_empty() }
+  }
+
   start = span.start
   leaders = leaders_at(leg, candidates, start) else {
     next = candidates.map(each => each.span.start).filter(from => start < from < span.end).min()
@@ -84,9 +179,26 @@ pub fn choose(leg: Leg, candidates: [Candidate], span: Span) -> Choice {
   var end = min(span.end, min(chosen.span.end, leaders.nearest.span.end))
   here = leg.point_at(start)
   var there = leg.point_at(end)
-  for rival in candidates {
+  for at, rival in candidates {
+    invariant end <= min(span.end, chosen.span.end)
+    invariant is_place_at(leg, end, there)
+    invariant if is_well_compared {
+      every done in candidates[..at] {
+        never_beats(leg, done.point, chosen.point, done.span.overlap(Span { start, end }))
+      }
+    }
+
+    prove if is_well_compared { compares_well(leg, rival.point, chosen.point) }
     if clearly_beats(chosen.point, rival.point, here)
         and clearly_beats(chosen.point, rival.point, there) {
+      prove if is_well_compared {
+        is_quick_test_right(leg, rival.point, chosen.point, Span { start, end })
+      }
+
+      prove if is_well_compared {
+        never_beats(leg, rival.point, chosen.point, Span { start, end })
+      }
+
       continue
     }
 
@@ -94,6 +206,7 @@ pub fn choose(leg: Leg, candidates: [Candidate], span: Span) -> Choice {
     if not shared.is_empty() and leaders.first_upset(leg, rival, shared) is some(upset) {
       end = upset
       there = leg.point_at(end)
+      prove is_place_at(leg, end, there)
     }
   }
 

@@ -60,6 +60,10 @@ pub type Route { pub readonly span: Span, pub readonly legs: List<Leg> }
     and @legs[0].span.start == @span.start
     and @legs[@legs.size - 1].span.end == @span.end
   claim every at in 1..@legs.size { @legs[at - 1].span.end == @legs[at].span.start }
+  claim every leg in @legs { @span.start <= leg.span.start < leg.span.end <= @span.end }
+  claim every later in 0..@legs.size {
+    every earlier in 0..later { @legs[earlier].span.end <= @legs[later].span.start }
+  }
 
 // Only whole microseconds are judged, so a stretch that's flown between two of them goes unseen.
 // This keeps such a stretch shorter than an airliner, and is far beyond any real speed.
@@ -117,6 +121,10 @@ pub fn Route.new(waypoints: [Waypoint]) -> Route {
   for at in 1..waypoints.size {
     invariant legs.size == at - 1 and identical(start_nm, nm_before(waypoints, at - 1))
     invariant every done, leg in legs { leg.joins(waypoints, done) }
+    invariant every later in 0..at {
+      every earlier in 0..later { waypoints[earlier].time < waypoints[later].time }
+    }
+
     invariant every done in 1..at { make_a_leg(waypoints[done - 1], waypoints[done]) }
 
     from = waypoints[at - 1]
@@ -168,11 +176,15 @@ internal spec fn RoutePoint.is_on_route(self, waypoints: [Waypoint]) -> Bool {
   }
 }
 
+pub spec fn Route.passes(self, point: RoutePoint) -> Bool {
+  any leg in @legs { point.is_along(leg.span, leg.arc, leg.start_nm) }
+}
+
 pub fn Route.progress_at(self, time: Moment) -> RoutePoint {
   require @span.start <= time <= @span.end
 
   claim result.time == time
-  claim any leg in @legs { result.is_along(leg.span, leg.arc, leg.start_nm) }
+  claim @passes(result)
 
   leg = @legs[@legs.partition_point(leg => leg.span.end < time)]
   RoutePoint {

@@ -124,9 +124,31 @@ pub fn Span.steadied(self, moment: Moment, time_at: pure fn(Moment) -> Moment) -
   if moment == before { at_before } else { at_after }
 }
 
+// Says that the answer to `holds` never changes and changes back on one side of the cut.
+pub spec fn changes_once_each_side(
+  span: Span,
+  cut: Moment,
+  holds: pure fn(Moment) -> Bool,
+) -> Bool {
+  every early: Moment, middle: Moment, late: Moment {
+    if span.start <= early <= middle <= late < span.end
+        and (late < cut or cut <= early)
+        and holds(early) == holds(late) {
+      holds(middle) == holds(early)
+    }
+  }
+}
+
 // Returns the first moment at which a condition holds, if any. The condition has to change at most
 // once before `cut`, and at most once from then on.
 pub fn Span.first_where(self, cut: Moment, holds: pure fn(Moment) -> Bool) -> Moment? {
+  claim if result is some(first) { @has(first) and holds(first) }
+  claim if changes_once_each_side(self, cut, holds) {
+    every moment: Moment {
+      if @start <= moment < (result else @end) { not holds(moment) }
+    }
+  }
+
   before = Span { start: @start, end: min(cut, @end) }.part_where(holds)
   if not before.is_empty() { return before.start }
   after = Span { start: max(cut, @start), end: @end }.part_where(holds)
