@@ -26,6 +26,14 @@ pub data Stretch {
 
 pub Stretch is Json { writes_null = true }
 
+internal fn Stretch.part(self) -> Part {
+  Part {
+    span: Span { start: @start.time, end: @end.time },
+    status: @status,
+    airport: @airport?.index,
+  }
+}
+
 data Briefer { flight: read Route, airports: [Airport], limits: Limits }
 
 // Returns the diversions to an airport from each leg that's flown during the span.
@@ -67,9 +75,13 @@ pub fn describe(
   limits: Limits,
   parts: [Part],
 ) -> List<Stretch> {
+  claim result.map(stretch => stretch.part()) == parts
+
   briefer = Briefer { flight, airports, limits }
   var stretches = List<Stretch>()
   for at, part in parts {
+    invariant stretches.map(stretch => stretch.part()) == parts[..at]
+
     stretches.push(Stretch {
       start: flight.progress_at(part.span.start),
       end: flight.progress_at(part.span.end),

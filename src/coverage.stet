@@ -6,9 +6,10 @@ pub module
 import json { Json }
 import ./briefing
 import ./diversion { Alternate, can_divert, geometry_holds }
-import ./parts
+import ./nearest
+import ./parts { Part }
 import ./repeats
-import ./route { Route }
+import ./route { Leg, Route }
 import ./spans { Span, are_apart, covers }
 import ./sphere
 
@@ -42,8 +43,24 @@ pub fn Gap.length_nm(self) -> F64 { @end.flown_nm - @start.flown_nm }
 
 fn Gap.span(self) -> Span { Span { start: @start.time, end: @end.time } }
 
+spec fn is_found_covered(
+  legs: [Leg],
+  alternates: [Alternate],
+  limits: Limits,
+  moment: Moment,
+) -> Bool {
+  any leg in legs {
+    leg.span.has(moment) and any each in alternates { each.is_found_usable(leg, limits, moment) }
+  }
+}
+
 fn uncovered_spans(flight: Route, alternates: [Alternate], limits: Limits) -> List<Span> {
   claim are_apart(result, flight.span)
+  claim every moment: Moment {
+    covers(result, moment)
+      == (flight.span.has(moment) and not is_found_covered(flight.legs, alternates, limits, moment))
+  }
+
   claim if every leg in flight.legs { geometry_holds(leg, alternates, limits) } {
     every moment: Moment {
       covers(result, moment)
@@ -55,6 +72,10 @@ fn uncovered_spans(flight: Route, alternates: [Alternate], limits: Limits) -> Li
   // Each leg's spans are joined up at once, so that those of every leg aren't all kept.
   var covered = List<Span>()
   for at, leg in flight.legs {
+    invariant every moment: Moment {
+      covers(covered, moment) == is_found_covered(flight.legs[..at], alternates, limits, moment)
+    }
+
     invariant if every each_leg in flight.legs { geometry_holds(each_leg, alternates, limits) } {
       every moment: Moment {
         covers(covered, moment)
@@ -92,6 +113,8 @@ spec fn Plan.is_uncovered_at(self, moment: Moment) -> Bool {
 }
 
 fn Plan.checked_route(self) -> Route {
+  claim if succeeds { identical(result, Route(@waypoints)) }
+
   flight = Route(@waypoints)
   if repeats.first_repeat(@airports) is some(repeat) { fail repeat }
   flight
@@ -168,19 +191,139 @@ pub data Briefing {
 
 pub Briefing is Json { writes_null = true }
 
+fn uncovered_among(divided: [Part], whole: Span) -> List<Span> {
+  claim are_apart(result, whole)
+  claim if parts.fill(divided, whole) {
+    every part in divided {
+      every moment: Moment {
+        if part.span.has(moment) { covers(result, moment) == (part.status != :covered) }
+      }
+    }
+  }
+
+  whole.without(divided.filter(part => part.status == :covered).map(part => part.span))
+}
+
 // Returns the gaps that `find_gaps` does, and the whole flight in stretches. It fails as that does.
 pub fn brief(plan: Plan) -> Briefing fails RouteError | RepeatedAirport {
+  claim succeeds == (route.is_flyable(plan.waypoints) and repeats.are_distinct(plan.airports))
+  claim (fails RouteError(_)) == not route.is_flyable(plan.waypoints)
+  claim if fails RepeatedAirport(repeat) { repeat.is_first_in(plan.airports) }
+
+  // Every moment before the last waypoint is in exactly one stretch.
+  claim if succeeds {
+    whole = Span {
+      start: plan.waypoints[0].time,
+      end: plan.waypoints[plan.waypoints.size - 1].time,
+    }
+
+    parts.fill(result.stretches.map(stretch => stretch.part()), whole)
+      and are_apart(result.gaps.map(gap => gap.span()), whole)
+  }
+
+  claim if succeeds {
+    result.stretches.map(stretch => stretch.part())
+      == parts.divide(Route(plan.waypoints), plan.alternates(), plan.limits)
+  }
+
+  claim if succeeds {
+    every part in result.stretches.map(stretch => stretch.part()) {
+      every moment: Moment {
+        if part.span.has(moment) {
+          covers(result.gaps.map(gap => gap.span()), moment) == (part.status != :covered)
+        }
+      }
+    }
+  }
+
   flight = plan.checked_route()
   divided = parts.divide(flight, plan.alternates(), plan.limits)
   stretches = briefing.describe(flight, plan.airports, plan.limits, divided)
+  prove identical(stretches.map(stretch => stretch.part()), divided)
 
   // Calling `find_gaps` would search every leg again, which is most of the work.
-  covered = divided.filter(part => part.status == :covered).map(part => part.span)
   Briefing {
-    gaps: gaps_along(flight, flight.span.without(covered)),
+    gaps: gaps_along(flight, uncovered_among(divided, flight.span)),
     longest_covered: briefing.longest_covered(stretches),
     stretches,
   }
+}
+
+// This holds whatever the trigonometry gives.
+pub proof fn uncovered_stretches_are_the_gaps(
+  plan: Plan,
+  found: Briefing,
+  gaps: [Gap],
+  at: Int,
+  moment: Moment,
+) {
+  require brief(plan) returns briefed and identical(briefed, found)
+  require find_gaps(plan) returns listed and identical(listed[..], gaps)
+  require 0 <= at < found.stretches.size
+
+  spec stretch = found.stretches[at]
+
+  require stretch.start.time <= moment < stretch.end.time
+
+  claim covers(gaps.map(gap => gap.span()), moment) == (stretch.status != :covered)
+
+  spec flight = Route(plan.waypoints)
+  spec alternates = plan.alternates()
+  spec divided = parts.divide(flight, alternates, plan.limits)
+  prove divided[at] == stretch.part()
+  prove parts.says(divided, stretch.status, stretch.airport?.index, moment)
+  prove flight.span.has(moment)
+  route.some_leg_has(flight.legs, moment)
+  parts.part_is_right(divided, flight, alternates, plan.limits, at, moment)
+  prove is_found_covered(flight.legs, alternates, plan.limits, moment)
+    == (stretch.status == :covered)
+}
+
+spec fn is_nearest_usable(
+  airport: Int?,
+  leg: Leg,
+  alternates: [Alternate],
+  limits: Limits,
+  moment: Moment,
+) -> Bool {
+  airport is some(index)
+    and alternates.get(index) is some(chosen)
+    and chosen.is_usable(leg, limits, moment)
+    and (not parts.comparisons_hold(leg, alternates) or every other in alternates {
+      not (other.is_usable(leg, limits, moment)
+        and nearest.is_nearer(leg, other.point, chosen.point, moment))
+    })
+}
+
+pub proof fn covered_stretch_has_the_nearest_usable_airport(
+  plan: Plan,
+  found: Briefing,
+  at: Int,
+  leg_at: Int,
+  moment: Moment,
+) {
+  require brief(plan) returns briefed and identical(briefed, found)
+  require plan.is_well_searched(), 0 <= at < found.stretches.size
+
+  spec stretch = found.stretches[at]
+
+  require stretch.status == :covered, stretch.start.time <= moment < stretch.end.time
+  require 0 <= leg_at < Route(plan.waypoints).legs.size
+
+  spec leg = Route(plan.waypoints).legs[leg_at]
+
+  require leg.span.has(moment)
+
+  claim is_nearest_usable(stretch.airport?.index, leg, plan.alternates(), plan.limits, moment)
+
+  spec flight = Route(plan.waypoints)
+  spec alternates = plan.alternates()
+  spec divided = parts.divide(flight, alternates, plan.limits)
+  prove divided[at] == stretch.part()
+  parts.part_is_right(divided, flight, alternates, plan.limits, at, moment)
+  prove diversion.search_is_exact(leg, alternates, plan.limits)
+  prove geometry_holds(leg, alternates, plan.limits)
+  prove every each in alternates { each.is_found_exactly(leg, plan.limits) }
 }
 
 // `after` is the same plan with more closures, which may be anywhere in any airport's list.

@@ -254,6 +254,25 @@ pub spec fn Alternate.is_found_usable(self, leg: Leg, limits: Limits, moment: Mo
     and covers(Diversion { leg, to: @point, limits }.usable_spans(@closures), moment)
 }
 
+pub spec fn Alternate.is_usable(self, leg: Leg, limits: Limits, moment: Moment) -> Bool {
+  Diversion { leg, to: @point, limits }.is_usable(moment, @closures)
+}
+
+pub spec fn Alternate.is_found_exactly(self, leg: Leg, limits: Limits) -> Bool {
+  opaque
+  every moment: Moment {
+    if leg.span.has(moment) {
+      @is_found_usable(leg, limits, moment) == @is_usable(leg, limits, moment)
+    }
+  }
+}
+
+// Says that the search finds just what's usable, if the cuts and the skipping are right.
+pub spec fn search_is_exact(leg: Leg, alternates: [Alternate], limits: Limits) -> Bool {
+  not geometry_holds(leg, alternates, limits)
+    or every each in alternates { each.is_found_exactly(leg, limits) }
+}
+
 // Returns when each airport is usable during the leg. The spans overlap, and are in no order.
 pub fn usable_spans(leg: Leg, alternates: [Alternate], limits: Limits) -> List<Span> {
   claim every moment: Moment {

@@ -1,7 +1,7 @@
 // Divides a flight into parts, in each of which the status and the airport stay the same.
 import json { Json }
 import random
-import ./diversion { Alternate, Diversion, Limits }
+import ./diversion { Alternate, Diversion, Limits, search_is_exact }
 import ./nearest { Candidate, compares_well, is_nearer }
 import ./route { Leg, Route }
 import ./spans { Span, covers }
@@ -55,10 +55,15 @@ fn candidates_in(whole: Candidate, take spans: List<Span>) -> List<Candidate> {
 // decides.
 fn Candidates.new(leg: Leg, alternates: [Alternate], limits: Limits) -> Candidates {
   claim are_the_usable(result.usable, leg, alternates, limits)
+  claim search_is_exact(leg, alternates, limits)
 
   cap = diversion.nearby(leg, limits)
   var usable = List<Candidate>(), in_reach = List<Candidate>(), all = List<Candidate>()
   for airport, alternate in alternates {
+    invariant if diversion.geometry_holds(leg, alternates, limits) {
+      every done in alternates[..airport] { done.is_found_exactly(leg, limits) }
+    }
+
     invariant are_the_usable(usable, leg, alternates[..airport], limits)
 
     whole = Candidate { airport, point: alternate.point, span: leg.span }
@@ -118,14 +123,6 @@ pub spec fn is_right(
       not (each.is_found_usable(leg, limits, moment)
         and is_nearer(leg, each.point, alternates[at].point, moment))
     })
-}
-
-pub spec fn Part.is_right_on(self, leg: Leg, alternates: [Alternate], limits: Limits) -> Bool {
-  every moment: Moment {
-    if @span.has(moment) and leg.span.has(moment) {
-      is_right(@status, @airport, leg, alternates, limits, moment)
-    }
-  }
 }
 
 // Returns a part that begins the span. The next part may have the same status and airport.
@@ -235,6 +232,7 @@ pub spec fn are_right(
   alternates: [Alternate],
   limits: Limits,
 ) -> Bool {
+  opaque
   every leg in flight.legs {
     every status: Status, airport: Int?, moment: Moment {
       if leg.span.has(moment) and says(parts, status, airport, moment) {
@@ -244,12 +242,36 @@ pub spec fn are_right(
   }
 }
 
+pub proof fn part_is_right(
+  parts: [Part],
+  flight: Route,
+  alternates: [Alternate],
+  limits: Limits,
+  at: Int,
+  moment: Moment,
+) {
+  require are_right(parts, flight, alternates, limits),
+    0 <= at < parts.size,
+    parts[at].span.has(moment)
+
+  spec part = parts[at]
+  claim every leg in flight.legs {
+    if leg.span.has(moment) {
+      is_right(part.status, part.airport, leg, alternates, limits, moment)
+    }
+  }
+
+  prove says(parts, part.status, part.airport, moment)
+}
+
 // Returns the parts in flight order, each as long as it can be.
 pub fn divide(flight: Route, alternates: [Alternate], limits: Limits) -> List<Part> {
+  claim every leg in flight.legs { search_is_exact(leg, alternates, limits) }
   claim fill(result, flight.span) and are_right(result, flight, alternates, limits)
 
   var parts = List<Part>(), start = flight.span.start
   for at, leg in flight.legs {
+    invariant every done in flight.legs[..at] { search_is_exact(done, alternates, limits) }
     invariant start == if at == 0 { flight.span.start } else { flight.legs[at - 1].span.end }
     invariant fill(parts, Span { start: flight.span.start, end: start }) and ends_at(parts, start)
     invariant are_right(parts, flight, alternates, limits)
@@ -271,7 +293,10 @@ pub fn divide(flight: Route, alternates: [Alternate], limits: Limits) -> List<Pa
         }
       }
 
-      prove every each in flight.legs { next.is_right_on(each, alternates, limits) }
+      prove every other, each in flight.legs {
+        other == at or each.span.overlap(next.span).is_empty()
+      }
+
       start = next.span.end
       join(edit parts, next)
     }

@@ -65,6 +65,15 @@ pub type Route { pub readonly span: Span, pub readonly legs: List<Leg> }
     every earlier in 0..later { @legs[earlier].span.end <= @legs[later].span.start }
   }
 
+pub proof fn some_leg_has(legs: [Leg], moment: Moment) {
+  require legs.size > 0, legs[0].span.start <= moment < legs[legs.size - 1].span.end
+  require every at in 1..legs.size { legs[at - 1].span.end == legs[at].span.start }
+
+  claim any leg in legs { leg.span.has(moment) }
+
+  if moment < legs[legs.size - 1].span.start { some_leg_has(legs[..legs.size - 1], moment) }
+}
+
 // Only whole microseconds are judged, so a stretch that's flown between two of them goes unseen.
 // This keeps such a stretch shorter than an airliner, and is far beyond any real speed.
 const most_meters_per_microsecond = 10.0
