@@ -125,8 +125,7 @@ fn gaps_along(flight: Route, uncovered: [Span]) -> List<Gap> {
   claim every gap in result { flight.passes(gap.start) and flight.passes(gap.end) }
 
   var gaps = List<Gap>()
-  for at, span in uncovered {
-    invariant gaps.map(gap => gap.span()) == uncovered[..at]
+  for span in uncovered {
     invariant every gap in gaps { flight.passes(gap.start) and flight.passes(gap.end) }
 
     gaps.push(Gap { start: flight.progress_at(span.start), end: flight.progress_at(span.end) })
@@ -239,7 +238,6 @@ pub fn brief(plan: Plan) -> Briefing fails RouteError | RepeatedAirport {
   flight = plan.checked_route()
   divided = parts.divide(flight, plan.alternates(), plan.limits)
   stretches = briefing.describe(flight, plan.airports, plan.limits, divided)
-  prove identical(stretches.map(stretch => stretch.part()), divided)
 
   // Calling `find_gaps` would search every leg again, which is most of the work.
   Briefing {
@@ -271,8 +269,6 @@ pub proof fn uncovered_stretches_are_the_gaps(
   spec alternates = plan.alternates()
   spec divided = parts.divide(flight, alternates, plan.limits)
   prove divided[at] == stretch.part()
-  prove parts.says(divided, stretch.status, stretch.airport?.index, moment)
-  prove flight.span.has(moment)
   route.some_leg_has(flight.legs, moment)
   parts.part_is_right(divided, flight, alternates, plan.limits, at, moment)
   prove is_found_covered(flight.legs, alternates, plan.limits, moment)
@@ -323,7 +319,6 @@ pub proof fn covered_stretch_has_the_nearest_usable_airport(
   parts.part_is_right(divided, flight, alternates, plan.limits, at, moment)
   prove diversion.search_is_exact(leg, alternates, plan.limits)
   prove geometry_holds(leg, alternates, plan.limits)
-  prove every each in alternates { each.is_found_exactly(leg, plan.limits) }
 }
 
 // `after` is the same plan with more closures, which may be anywhere in any airport's list.

@@ -195,10 +195,6 @@ pub fn choose(leg: Leg, candidates: [Candidate], span: Span) -> Choice {
         is_quick_test_right(leg, rival.point, chosen.point, Span { start, end })
       }
 
-      prove if is_well_compared {
-        never_beats(leg, rival.point, chosen.point, Span { start, end })
-      }
-
       continue
     }
 
@@ -206,7 +202,6 @@ pub fn choose(leg: Leg, candidates: [Candidate], span: Span) -> Choice {
     if not shared.is_empty() and leaders.first_upset(leg, rival, shared) is some(upset) {
       end = upset
       there = leg.point_at(end)
-      prove is_place_at(leg, end, there)
     }
   }
 

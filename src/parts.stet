@@ -260,8 +260,6 @@ pub proof fn part_is_right(
       is_right(part.status, part.airport, leg, alternates, limits, moment)
     }
   }
-
-  prove says(parts, part.status, part.airport, moment)
 }
 
 // Returns the parts in flight order, each as long as it can be.

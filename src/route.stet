@@ -130,9 +130,6 @@ pub fn Route.new(waypoints: [Waypoint]) -> Route {
   for at in 1..waypoints.size {
     invariant legs.size == at - 1 and identical(start_nm, nm_before(waypoints, at - 1))
     invariant every done, leg in legs { leg.joins(waypoints, done) }
-    invariant every later in 0..at {
-      every earlier in 0..later { waypoints[earlier].time < waypoints[later].time }
-    }
 
     invariant every done in 1..at { make_a_leg(waypoints[done - 1], waypoints[done]) }
 
