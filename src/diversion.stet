@@ -85,7 +85,7 @@ fn Diversion.turning_angles(self) -> List<F64> {
 }
 
 // Returns the leg in pieces, in each of which the distance and the arrival each move only one way.
-fn Diversion.pieces(self) -> List<Span> {
+inline fn Diversion.pieces(self) -> List<Span> {
   @leg.span.cut_at(@turning_angles().filter_map(angle => @leg.time_past(angle)))
 }
 
@@ -111,8 +111,9 @@ fn Diversion.reach_in(self, piece: Span) -> Span {
   piece.part_where(moment => @is_in_reach(moment))
 }
 
-// Returns the part of each piece from which the airport is in reach, which may be empty.
-pub fn Diversion.pieces_in_reach(self) -> List<Span> {
+// Returns the part of each piece from which the airport is in reach, which may be empty. The steps
+// of the search are inline, since calling them slows `find_gaps` by 3%.
+pub inline fn Diversion.pieces_in_reach(self) -> List<Span> {
   claim result == @pieces().map(piece => @reach_in(piece))
 
   var parts = @pieces()
@@ -151,7 +152,11 @@ fn Diversion.open_in(self, in_reach: Span, closures: [Closure]) -> List<Span> {
   in_reach.without(blocked)
 }
 
-pub fn Diversion.open_spans(self, pieces_in_reach: [Span], closures: [Closure]) -> List<Span> {
+pub inline fn Diversion.open_spans(
+  self,
+  pieces_in_reach: [Span],
+  closures: [Closure],
+) -> List<Span> {
   claim if every piece in pieces_in_reach { @crosses_once(piece, closures) } {
     every moment: Moment {
       covers(result, moment) == (covers(pieces_in_reach, moment) and @is_open(moment, closures))
