@@ -44,6 +44,10 @@ the edge"). There, rules 1, 2, 4, 6 and 11 hold only give or take that distance.
   separators and marks that change the direction of text are escaped, as control characters are.
 - A stretch's end isn't one of its moments, so it counts toward neither its longest diversion nor its
   window.
+- Where two airports' limits just meet, the change between them isn't an equal-time point unless both
+  are usable for two microseconds.
+- At a diversion speed that's all but zero, a window stops at the last time there is, in the year
+  20237, and minutes that are too many for a number are shown as `Infinity`, a string in the JSON.
 - Only plain spaces are dropped from the ends of a name, so a tab or a no-break space makes it
   another name. A name may be empty, but two that are empty or all spaces are the same.
 - Digits of a time that are finer than a microsecond are dropped.

@@ -1,7 +1,8 @@
 # Oceanic diversion coverage checker
 
 A Stet library, with a small command, that finds every stretch of a flight where no airport is both
-within the diversion limits and open when the diverted aircraft would get there.
+within the diversion limits and open when the diverted aircraft would get there. It can also brief
+the whole flight: where to divert, and why each gap is there.
 
 ## The command
 
@@ -22,8 +23,9 @@ prints
 
 The first gap is out of every airport's reach. The second is there because Midway is closed.
 
-`tmp/main [--json] [PLAN]` reads standard input if no plan is named. It exits with 0 if there are no
-gaps, 1 if there are some, 2 if the plan is refused, and 3 if the report couldn't be written.
+`tmp/main [--json] [--briefing] [PLAN]` reads standard input if no plan is named. It exits with 0 if
+there are no gaps, 1 if there are some, 2 if the plan is refused, and 3 if the report couldn't be
+written.
 
 A plan is JSON, as in [examples/pacific.json](examples/pacific.json):
 
@@ -46,6 +48,42 @@ name or the same position, whatever their closures are and however far they are 
 
 The message names the first entry that repeats an earlier one, the earliest entry that it repeats,
 and what those two share. Anything else that's wrong with the plan is reported first.
+
+### A briefing
+
+With `--briefing`, the report goes on to divide the whole flight into stretches, and ends with the
+longest diversion of any covered one. These are from [the example's](examples/pacific-briefing.txt):
+
+    Stretch 5: covered by airports[2], Midway
+      starts at an equal-time point
+      from 2027-01-06T12:41:50.516556Z  33.599196N 167.131189E  1322.553 nm along the route
+      to   2027-01-06T14:38:42.549256Z  28.692810N 174.750326W  2297.520 nm along the route
+      longest diversion: 860.134 nm, 129.020 minutes
+      arrival window: 2027-01-06T14:31:39.551754Z to 2027-01-06T14:59:59.999998Z
+
+    Stretch 6: closed on arrival, in Gap 2; the nearest is airports[2], Midway
+      from 2027-01-06T14:38:42.549256Z  28.692810N 174.750326W  2297.520 nm along the route
+      to   2027-01-06T14:52:31.395438Z  27.954965N 172.728440W  2413.198 nm along the route
+      longest diversion: 246.837 nm, 37.026 minutes
+
+| Status | What it means | Its airport |
+|-|-|-|
+| `covered` | Some airports are usable. | The nearest of those |
+| `closed` | Some are within both limits, but each would be closed on arrival. | The nearest of those |
+| `out_of_reach` | None is within both limits. | The nearest of all, if the plan has any |
+
+Of those within a micrometer of the nearest, the first in the plan wins. A stretch lasts while its
+status and airport stay the same, and includes its start but not its end.
+- It starts at an **equal-time point** if the airport changes, and both airports are usable at that
+  microsecond and the one before.
+- Its **longest diversion** is the greatest distance to its airport from any of its moments.
+- If it's covered, its **window** is the earliest and the latest arrival from any of its moments. Both
+  are included, so a closure has to begin after the latest, or end by the earliest, to miss it.
+
+With `--json` too, the report has `gaps`, `stretches` and `longest_covered`. A stretch has `start`,
+`end`, `status`, `airport` (`index` from 0, and `name`), `equal_time_point`, `longest` (`nm` and
+`minutes`) and `window` (`earliest` and `latest`). Whatever doesn't apply is null. The JSON has each
+name as given, and the text shows its control characters escaped.
 
 ## The library
 
@@ -83,6 +121,9 @@ Each end of a gap has a `time`, a `position` and `flown_nm`, its distance along 
 `RepeatedAirport` has the two entries' indexes, `earlier` and `later`, and a `kind`, which is
 `:same_name`, `:same_position` or `:same_name_and_position`.
 
+`coverage.brief(plan)` fails in the same ways, and returns a `Briefing` with the fields of the JSON
+above. Its parts are a `Stretch`, a `Status`, a `NamedAirport`, a `DiversionLength` and a `Window`.
+
 Building a `Position` or `Limits` from a number that's out of range panics, and so does a `Closure`
 that doesn't end after it begins. So check a number from outside with `Latitude.of`, `Longitude.of`
 or `Positive.of`, and compare a closure's ends. To read a `Plan` from JSON, use `json.decode_strict`,
@@ -94,6 +135,8 @@ since `json.decode` skips a misspelled `closures`.
 - Each leg is cut where the distance to an airport, or the time of arrival there, turns around. Those
   places have formulas. Between them each crossing is solved by halving, so there's no sampling step
   for a gap to slip through.
+- A change of the nearest airport is solved in the same way, from where the difference between two
+  distances turns around.
 - Times are whole microseconds, about a quarter of a millimeter of flight, and arrivals are rounded
   to the nearest. A gap starts at its first uncovered microsecond, and ends at the next covered one or
   the last waypoint. One that's shorter than a microsecond can be missed.
@@ -112,7 +155,9 @@ such a stretch is all covered or all one gap, on any heading and through any num
 That leaves the tolerances' own edges: a route that stays a micrometer beyond a limit, or arrivals
 that stay half a microsecond before a closure's edge. Within 25 nanometers of those, rounding
 decides, and the last bit of a coordinate is enough to change the answer. Such a stretch may be
-shown as covered, as one gap or as several. The rest of the flight isn't affected.
+shown as covered, as one gap or as several. The rest of the flight isn't affected. Likewise, an
+airport that stays within 25 nanometers of a micrometer farther than the nearest may count as tied
+with it, or not, or each in turn.
 
 That's for legs of up to 9,000 nm. Between ends that are nearly opposite, the last bit of a
 coordinate moves the middle of the leg farther: by about a micrometer if they're 6 nm from opposite,
@@ -122,6 +167,11 @@ and by millimeters if they're a meter from it.
 
 A plan with 10,000 legs and 40,000 airports takes about a second if few airports are in reach at
 once. With a reach of 1,200 nm, such plans have taken from 4 to 12 seconds.
+
+A briefing of an ocean crossing in 300 legs, with 5,000 airports, takes 1 to 2 seconds if all of them
+are in reach, and less if few are. Contrived plans of that size have taken longer: up to 7 seconds
+with over 10,000 stretches, as when the legs average 5,400 nm, and 15 with every airport within 10
+meters of all the others.
 
 ## What's proved, and what's only tested
 
@@ -145,11 +195,24 @@ Proved, for every plan on which `find_gaps` returns or fails:
   says nothing about the plan.
 - If they're right for both plans, adding closures to airports never removes or shortens a gap.
 
+Proved, for every plan on which `brief` returns or fails:
+- It refuses the same plans as `find_gaps`, with the same type of failure and the same repeat.
+- Every moment before the last waypoint is in exactly one stretch. They're in order, and none is empty.
+- A moment's stretch is uncovered just when the moment is in one of the briefing's gaps, and just when
+  it's in one that `find_gaps` returns. That holds even where rounding decides.
+- **If the cuts and the skipping are right,** a covered stretch's airport is usable at every moment
+  of it.
+- **If the comparisons are right too,** the distance found to another usable airport is never shorter
+  by over a micrometer. "Right" means that, for any two airports, whether one is that much nearer
+  changes at most once on each side of where their difference turns, and that one that's skipped as
+  clearly farther never is. Rounding can break that on a tie's edge, and this proof then says nothing
+  about the leg.
+
 No proof says that the distance or the arrival time that's found is the true one. So it's only tested
 that the time to fly to an airport is counted.
 
 Only tested:
-- That condition, on random legs and airports all over the globe.
+- Those conditions, on random legs and airports all over the globe.
 - The trigonometry: positions, distances and arrival times. Gaps are compared with worked cases, and
   on random plans with a separate model, to the microsecond. Those plans have up to 30 legs, holds,
   waypoints and airports exactly on a pole, and waypoints a hair apart.
@@ -157,11 +220,19 @@ Only tested:
   headings.
 - That adding a closure never removes or shortens a gap, without that condition: on random plans,
   and where arrivals stay on a tolerance's edge.
+- The rest of a briefing, against worked cases and the model: `closed` or `out_of_reach`, an uncovered
+  stretch's airport, who wins a tie, that two stretches in a row differ, equal-time points, longest
+  diversions and windows.
+- That a closure outside its airport's windows never makes or lengthens a gap, by closing every
+  airport at all other times: on random plans, and where arrivals stay on a tolerance's edge.
 - That an uncovered stretch of over 10 meters is found, on legs from a microsecond to hours long.
 - That the antimeridian changes nothing, by examples and by turning random plans around the globe.
-- That another project can add the library, run the example above, and handle a repeated airport.
-- Reading plans, printing gaps and refusals, the exit codes, and which waypoint a refusal names.
+- That another project can add the library, run the example above, handle a repeated airport, and
+  get a briefing.
+- Reading plans, printing gaps, briefings and refusals, the exit codes, and which waypoint a refusal
+  names.
 - That nothing panics, on plans whose numbers and times go to the ends of their ranges.
 
 Checked at run time: the ranges of coordinates and limits, and that a closure ends after it begins.
 The command refuses a plan that breaks one. A caller of the library who builds such a value panics.
+A briefing also checks that each choice of airport lasts at least a microsecond, and would panic if not.
