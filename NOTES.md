@@ -1,5 +1,11 @@
 # Notes
 
+## Open questions
+- **Should a briefing's window include the margin?** It does: it runs from the margin before the
+  earliest arrival to the margin after the latest, and the text still calls it the "arrival window".
+  The margin's ticket doesn't mention windows. But with bare arrivals, a closure that missed a window
+  by less than the margin would make a gap, against rule 12.
+
 ## Rules that must always hold
 A limit and an arrival are measured as README.md says, to a micrometer and a microsecond. Rounding
 decides within 25 nanometers of a tolerance's edge, or more on a leg of over 9,000 nm (README.md, "On
@@ -8,7 +14,9 @@ the edge"). There, rules 1, 2, 4, 6 and 11 hold only give or take that distance.
    the stretch lasts only a microsecond, or is over 10 meters long and lasts less.
 2. I'm never shown a gap where some airport is usable.
 3. An airport counts only if it's open when I would get there, whatever it is when I turn toward it.
-4. A gap begins and ends where the route really crosses a limit or meets a closure.
+   It never counts if it's closed at any moment within the margin of my arrival.
+4. A gap begins and ends where the route really crosses a limit, or a closure comes within the margin
+   of my arrival or leaves it.
 5. Crossing the antimeridian never creates or hides a gap.
 6. Each gap is listed once, whole and in flight order, even if it runs through waypoints.
 7. A plan that makes no sense is refused, and never reported as covered.
@@ -20,12 +28,12 @@ the edge"). There, rules 1, 2, 4, 6 and 11 hold only give or take that distance.
 11. The airport of a covered stretch is usable at every moment of it, and no usable airport is nearer
     by over a micrometer.
 12. Adding a closure that misses all of its airport's windows never makes or lengthens a gap.
+13. A larger margin never removes or shortens a gap.
 
 ## Other rules
 - The instant of the last waypoint needs no airport. So a destination that closes at exactly that
   time may make no gap.
-- An airport only has to be open at the moment of arrival, with no margin. A planner who wants one
-  can widen the closures.
+- A margin is written as a plain integer, so `30.0` and `3e1` are refused.
 - A diverted aircraft doesn't slow down or hold for a reopening. It flies straight there at the
   diversion speed, from the moment that it diverts.
 - Gaps that only a hair separates aren't joined. So a route that weaves across a limit, or whose
