@@ -22,6 +22,7 @@ pub type RouteError = route.RouteError
 pub type Airport = diversion.Airport
 pub type Closure = diversion.Closure
 pub type Positive = diversion.Positive
+pub type MarginMinutes = diversion.MarginMinutes
 pub type Limits = diversion.Limits
 pub type RepeatedAirport = repeats.RepeatedAirport
 pub type RepeatKind = repeats.RepeatKind

@@ -242,6 +242,62 @@ test "another airport covers for one that's closed, as far as it reaches" {
   expect gaps(eastbound, airports, reaching(15.0)) == [(0h, 30m)]
 }
 
+// Returns the gaps in a hold of four hours over the only airport.
+fn gaps_overhead(closures: [Closure], margin_minutes: MarginMinutes) -> List<(Duration, Duration)> {
+  hold = [waypoint(0h, 0.0, 170.0), waypoint(4h, 0.0, 170.0)]
+  limits = Limits { speed_knots: 400.0, max_distance_nm: 900.0, max_minutes: 180.0, margin_minutes }
+  gaps(hold, [airport(0.0, 170.0, closures)], limits)
+}
+
+test "a closure that's shorter than the margin blocks every arrival within the margin of it" {
+  expect gaps_overhead([closed(2h, 130m)], 30) == [(90m, 160m)]
+  expect gaps_overhead([closed(2h, 2h + 1us)], 1) == [(119m, 121m + 1us)]
+}
+
+test "an opening between two closures counts only if it's longer than both margins" {
+  closures = [closed(1h, 70m), closed(130m, 140m)]
+  expect gaps_overhead(closures, 29) == [(31m, 99m), (101m, 169m)]
+  expect gaps_overhead(closures, 30) == [(30m, 170m)]
+  expect gaps_overhead([closed(1h, 70m - 1us), closures[1]], 30)
+    == [(30m, 100m - 1us), (100m, 170m)]
+}
+
+test "the margin reaches closures before takeoff and after landing" {
+  expect gaps_overhead([closed(-1h, -15m), closed(260m, 5h)], 30) == [(0h, 15m), (230m, 4h)]
+  expect gaps_overhead([closed(-25h, -24h), closed(28h, 29h)], 1440) == []
+  expect gaps_overhead([closed(-25h, -24h + 1us), closed(28h - 1us, 29h)], 1440)
+    == [(0h, 1us), (4h - 1us, 4h)]
+}
+
+test "the margin is kept around the arrival, and not around the moment of diverting" {
+  // Diverting back after t minutes takes 2t more.
+  limits = Limits { ..reaching(30.0), margin_minutes: 30 }
+  expect gaps(eastbound, [airport(0.0, 0.0, [closed(90m, 3h)])], limits) == [(20m, 70m)]
+}
+
+test "the margin doesn't count toward the time limit" {
+  route = [waypoint(0h, 0.0, 170.0), waypoint(2h, 0.0, -170.0)]
+  limits = Limits {
+    speed_knots: 400.0,
+    max_distance_nm: 900.0,
+    max_minutes: 91.0,
+    margin_minutes: 1440,
+  }
+
+  expect gaps(route, [airport(0.0, 170.0), airport(0.0, -170.0)], limits) == []
+}
+
+test "a margin that runs past the first or the last time there is still meets a closure" {
+  (first, last) = (takeoff - 200_000_000h, takeoff + 200_000_000h)
+  expect gaps_overhead([Closure { from: first, until: last }], 1440) == [(0h, 4h)]
+
+  start = each(first, last - 1h) - takeoff
+  hold = [waypoint(start, 0.0, 0.0), waypoint(start + 1h, 0.0, 0.0)]
+  brief_closure = closed(start + each(0h, 1h - 1us), start + 1h)
+  limits = Limits { ..reaching(7.0), margin_minutes: 1440 }
+  expect gaps(hold, [airport(0.0, 0.0, [brief_closure])], limits) == [(start, start + 1h)]
+}
+
 test "the most extreme limits give an answer" {
   airports = [airport(0.0, 0.0, [closed(0h, 1h)])]
   most = F64.max_value()

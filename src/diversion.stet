@@ -14,11 +14,18 @@ import ./sphere { Cap, Point, Position }
 
 pub type Positive = F64 where it > 0.0 and it.is_finite(), "must be a finite number above 0"
 
-pub data Limits is Json {
+pub type MarginMinutes = Int where 0 <= it <= 1440, "must be a whole number from 0 to 1440"
+
+pub data Limits {
   speed_knots: Positive,  // The ground speed of a diversion.
   max_distance_nm: Positive,
   max_minutes: Positive,
+  margin_minutes: MarginMinutes = 0,  // An airport has to be open this long either side of arrival.
 }
+
+pub Limits is Json { omits_defaults = true }
+
+fn Limits.margin(self) -> Duration { @margin_minutes * 1m }
 
 // Being exactly at a limit counts as within it. This micrometer keeps rounding, which is some
 // nanometers, from deciding otherwise.
@@ -89,8 +96,20 @@ inline fn Diversion.pieces(self) -> List<Span> {
   @leg.span.cut_at(@turning_angles().filter_map(angle => @leg.time_past(angle)))
 }
 
+// Says that the closure begins by the end of the margin after an arrival.
+fn Diversion.has_closed(self, moment: Moment, closure: Closure) -> Bool {
+  @arrival(moment) + @limits.margin() >= closure.from
+}
+
+// Says that the closure isn't over by the start of the margin before an arrival.
+fn Diversion.has_not_reopened(self, moment: Moment, closure: Closure) -> Bool {
+  @arrival(moment) - @limits.margin() < closure.until
+}
+
 spec fn Diversion.is_open(self, moment: Moment, closures: [Closure]) -> Bool {
-  every closure in closures { not (closure.from <= @arrival(moment) < closure.until) }
+  every closure in closures {
+    not (@has_closed(moment, closure) and @has_not_reopened(moment, closure))
+  }
 }
 
 // The spec's rule for one airport, at one moment.
@@ -102,8 +121,8 @@ spec fn Diversion.is_usable(self, moment: Moment, closures: [Closure]) -> Bool {
 // once. That rests on trigonometry in floats, so it's tested and not proved.
 spec fn Diversion.crosses_once(self, piece: Span, closures: [Closure]) -> Bool {
   changes_at_most_once(piece, moment => @is_in_reach(moment)) and every closure in closures {
-    changes_at_most_once(piece, moment => @arrival(moment) >= closure.from)
-      and changes_at_most_once(piece, moment => @arrival(moment) < closure.until)
+    changes_at_most_once(piece, moment => @has_closed(moment, closure))
+      and changes_at_most_once(piece, moment => @has_not_reopened(moment, closure))
   }
 }
 
@@ -121,7 +140,7 @@ pub inline fn Diversion.pieces_in_reach(self) -> List<Span> {
   parts
 }
 
-// Returns the parts of one piece in reach from which the airport is open on arrival.
+// Returns the parts of one piece in reach from which the airport is open all through the margin.
 fn Diversion.open_in(self, in_reach: Span, closures: [Closure]) -> List<Span> {
   claim if @crosses_once(in_reach, closures) {
     every moment: Moment {
@@ -133,6 +152,8 @@ fn Diversion.open_in(self, in_reach: Span, closures: [Closure]) -> List<Span> {
 
   first = @arrival(in_reach.start)
   last = @arrival(in_reach.end - 1us)
+  earliest = min(first, last) - @limits.margin()
+  latest = max(first, last) + @limits.margin()
   var blocked = List<Span>()
   for at, closure in closures {
     invariant if @crosses_once(in_reach, closures) {
@@ -143,9 +164,9 @@ fn Diversion.open_in(self, in_reach: Span, closures: [Closure]) -> List<Span> {
       }
     }
 
-    if closure.until <= min(first, last) or closure.from > max(first, last) { continue }
-    has_closed = in_reach.part_where(moment => @arrival(moment) >= closure.from)
-    has_not_reopened = in_reach.part_where(moment => @arrival(moment) < closure.until)
+    if closure.until <= earliest or closure.from > latest { continue }
+    has_closed = in_reach.part_where(moment => @has_closed(moment, closure))
+    has_not_reopened = in_reach.part_where(moment => @has_not_reopened(moment, closure))
     blocked.push(has_closed.overlap(has_not_reopened))
   }
 
@@ -210,7 +231,9 @@ pub fn Diversion.is_usable_at(self, moment: Moment, closures: [Closure]) -> Bool
   claim result == @is_usable(moment, closures)
 
   arrival = @arrival(moment)
-  @is_in_reach(moment) and not closures.any(closure => closure.from <= arrival < closure.until)
+  (earliest, latest) = (arrival - @limits.margin(), arrival + @limits.margin())
+  @is_in_reach(moment)
+    and not closures.any(closure => closure.from <= latest and earliest < closure.until)
 }
 
 // Returns the distances from some moments of the span on this leg, among which is the greatest.

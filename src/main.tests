@@ -292,6 +292,55 @@ test "waypoints that aren't a route are reported before a repeat" with scenarios
   })
 }
 
+const every_option: List<Text> = ["", "--json", "--briefing", "--briefing --json"]
+
+fn pacific_with_margin(margin: Str) -> Text {
+  pacific.replace(`"max_minutes": 180`, "\"max_minutes\": 180, \"margin_minutes\": {margin}")
+}
+
+test "a margin of 0 changes nothing" with scenarios {
+  flags = each(every_option)
+  with_tool(() => {
+    expect run_command(flags, input: pacific_with_margin("0")) == run_command(flags, input: pacific)
+  })
+}
+
+test "a margin starts the example's second gap sooner, and leaves the first" with scenarios {
+  (margin, start) = each(("15", "14:30:51.332"), ("60", "13:39:46.384"))
+  flags = each("--json", "--briefing --json")
+  with_tool(() => {
+    result = run_command(flags, input: pacific_with_margin(margin))
+    expect result.exit_code == 1
+    [first, second] =
+      json.parse(result.stdout).at("gaps").decode<List<Gap>>() else panic("expected two gaps")
+    expect first == coverage.find_gaps(json.decode<Plan>(pacific))[0]
+    expect "{(second.start.time + 500us).round_down(1ms)}" == "2027-01-06T{start}Z"
+    expect "{(second.end.time + 500us).round_down(1ms)}" == "2027-01-06T14:52:31.395Z"
+  })
+}
+
+test "a margin that isn't a whole number from 0 to 1440 is refused" with scenarios {
+  (wrong, why) = each(
+    ("-1", "must be a whole number from 0 to 1440"),
+    ("1441", "must be a whole number from 0 to 1440"),
+    ("7.5", "must be a whole number"),
+    ("30.0", "must be a whole number, without a point"),
+    (`"30"`, "must be a whole number"),
+    ("null", "is null"),
+  )
+  with_tool(() => {
+    for flags in every_option {
+      expect run_command(flags, input: pacific_with_margin(wrong))
+        == CommandResult { exit_code: 2, stderr: "diversion: \"limits.margin_minutes\": {why}\n" }
+    }
+  })
+}
+
+test "a plan with no margin is written without the field" {
+  expect not json.encode(json.decode<Plan>(pacific)).contains("margin_minutes")
+  expect json.encode(json.decode<Plan>(pacific_with_margin("15"))).contains(`"margin_minutes":15`)
+}
+
 test "a file that can't be read is refused" with scenarios {
   with_tool(() => {
     expect run_command("x")
