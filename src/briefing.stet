@@ -10,7 +10,8 @@ pub data NamedAirport is Json { index: Int, name: Text }
 
 pub data DiversionLength is Json { nm: F64, minutes: F64 }
 
-// The arrivals at an airport from a stretch. Both ends are included.
+// When a stretch needs its airport to be open: its arrivals there, and the margin on either side.
+// Both ends are included.
 pub data Window is Json { earliest: Moment, latest: Moment }
 
 // A part of the flight with one status and one airport. It includes `start` but not `end`.
@@ -54,7 +55,9 @@ fn Briefer.window(self, part: Part) -> Window? {
     @diversions(try part.airport, part.span).flat_map(each => each.extreme_arrivals(part.span))
   (some(earliest), some(latest)) =
     (arrivals.min(), arrivals.max()) else panic("a covered part is in reach of its airport")
-  Window { earliest, latest }
+
+  // Without the margin, a closure could miss the window and still make a gap.
+  Window { earliest: earliest - @limits.margin(), latest: latest + @limits.margin() }
 }
 
 fn Briefer.is_usable_at(self, airport: Int, moment: Moment) -> Bool {

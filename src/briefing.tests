@@ -74,6 +74,34 @@ test "a change of airport that a closure delays isn't an equal-time point" {
   expect found.stretches[1].window is some(open) and 1us <= takeoff + 140m - open.latest <= 2us
 }
 
+test "a margin widens each window, and leaves the diversions as long as they were" {
+  expect rows(crossing, [origin, destination], Limits { ..usual, margin_minutes: 30 }) == [
+    "covered 0 00:00:00.000 600.405 90.061 23:30:00.000 03:00:03.649",
+    "covered 1 01:00:00.000 ETP 600.405 90.061 01:30:00.000 03:00:03.649",
+  ]
+}
+
+test "with a margin, a closure makes a gap just when it meets the window" {
+  limits = Limits { ..usual, margin_minutes: 30 }
+  waypoints = [waypoint(0h, 0.0, 170.0), waypoint(4h, 0.0, 170.0)]
+  expect checked_briefing(Plan { limits, waypoints, airports: [origin] }).stretches[0].window
+    == Window { earliest: takeoff - 30m, latest: takeoff + 270m - 1us }
+
+  overlap = each(0us, 1us)
+  closure = each(closed(-1h, -30m + overlap), closed(270m - overlap, 5h))
+  found = checked_briefing(Plan { limits, waypoints, airports: [airport(0.0, 170.0, [closure])] })
+  expect found.gaps.is_empty() == (overlap == 0us)
+}
+
+test "a change of airport that only the margin forces isn't an equal-time point" {
+  // The change is at 20 minutes, and diverting back from there would arrive at an open airport.
+  airports = [airport(0.0, 170.0, [closed(90m, 2h)]), destination]
+  limits = Limits { ..reaching(30.0), margin_minutes: 30 }
+  found = checked_briefing(Plan { limits, waypoints: crossing, airports })
+  expect found.stretches.map(each => (each.start.time - takeoff, each.equal_time_point))
+    == [(0h, false), (20m, false), (50m, false), (1h + 1us, true)]
+}
+
 test "a change of airport that a closure forces isn't an equal-time point" {
   airports = [airport(0.0, 170.0, [closed(90m, 2h)]), destination]
   found = checked_briefing(Plan { limits: reaching(30.0), waypoints: crossing, airports })

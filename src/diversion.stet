@@ -25,7 +25,7 @@ pub data Limits {
 
 pub Limits is Json { omits_defaults = true }
 
-fn Limits.margin(self) -> Duration { @margin_minutes * 1m }
+internal fn Limits.margin(self) -> Duration { @margin_minutes * 1m }
 
 // Being exactly at a limit counts as within it. This micrometer keeps rounding, which is some
 // nanometers, from deciding otherwise.
@@ -243,7 +243,7 @@ pub fn Diversion.extreme_distances(self, span: Span) -> List<F64> {
 
 // Returns the arrivals from some moments of the span on this leg, among which are the earliest and
 // the latest. The airport has to be in reach all through it. They're the arrivals that `open_in`
-// goes by, so a closure that's outside them blocks nothing, even where rounding decides.
+// goes by, so a closure beyond their margins blocks nothing, even where rounding decides.
 pub fn Diversion.extreme_arrivals(self, span: Span) -> List<Moment> {
   @pieces_in_reach().flat_map(piece => {
     piece.overlap(span).ends().map(end => piece.steadied(end, moment => @arrival(moment)))
