@@ -29,7 +29,7 @@ fn answer(options: Options) -> Answer {
     output = if options.as_json {
       report.briefing_as_json(found)
     } else {
-      report.briefing_as_text(found)
+      report.briefing_as_text(found, plan.limits.margin_minutes)
     }
 
     return Answer { output, has_gaps: not found.gaps.is_empty() }

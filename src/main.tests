@@ -408,3 +408,40 @@ test "a briefing with no airports has nulls, and no longest covered diversion" w
       """)
   })
 }
+
+test "a stretch that's closed only within the margin says so" with scenarios {
+  input = """
+    \{
+      "limits":
+        \{"speed_knots": 400, "max_distance_nm": 900, "max_minutes": 180, "margin_minutes": 30},
+      "waypoints": [
+        \{"time": "2027-01-06T01:45:00Z", "position": \{"lat": 0, "lon": 170}},
+        \{"time": "2027-01-06T01:55:00Z", "position": \{"lat": 0, "lon": 170}}
+      ],
+      "airports": [\{
+        "name": "A",
+        "position": \{"lat": 0, "lon": 170},
+        "closures": [\{"from": "2027-01-06T02:00:00Z", "until": "2027-01-06T02:10:00Z"}]
+      }]
+    }
+    """
+  stdout = """
+    1 gap in diversion coverage
+
+    Gap 1: 10 min 0.000000 s, 0.000 nm
+      from 2027-01-06T01:45:00.000000Z  0.000000N 170.000000E  0.000 nm along the route
+      to   2027-01-06T01:55:00.000000Z  0.000000N 170.000000E  0.000 nm along the route
+
+    Stretch 1: closed within 30 minutes of arrival, in Gap 1; the nearest is airports[0], A
+      from 2027-01-06T01:45:00.000000Z  0.000000N 170.000000E  0.000 nm along the route
+      to   2027-01-06T01:55:00.000000Z  0.000000N 170.000000E  0.000 nm along the route
+      longest diversion: 0.000 nm, 0.000 minutes
+
+    """
+  with_tool(() => {
+    expect run_command("--briefing", input: input) == CommandResult { exit_code: 1, stdout }
+    result = run_command("--briefing --json", input: input)
+    expect result.exit_code == 1
+    expect json.parse(result.stdout).at("stretches").item(0).at("status").text() == "closed"
+  })
+}

@@ -1,6 +1,6 @@
 // The command's two ways of showing gaps or a briefing: for a person, and as JSON.
 import json { Json }
-import ./coverage { Briefing, DiversionLength, Gap, RoutePoint, Stretch }
+import ./coverage { Briefing, DiversionLength, Gap, MarginMinutes, RoutePoint, Stretch }
 
 pub fn as_text(gaps: [Gap]) -> Text {
   if gaps.is_empty() {
@@ -51,10 +51,10 @@ pub fn as_json(gaps: [Gap]) -> Text { json.pretty(json.encode(JsonReport { gaps 
 
 pub fn briefing_as_json(briefing: Briefing) -> Text { json.pretty(json.encode(briefing)) + "\n" }
 
-pub fn briefing_as_text(briefing: Briefing) -> Text {
+pub fn briefing_as_text(briefing: Briefing, margin: MarginMinutes) -> Text {
   var text = as_text(briefing.gaps)
   for at, stretch in briefing.stretches {
-    text.add("\nStretch {at + 1}: {heading(stretch, briefing.gaps)}\n")
+    text.add("\nStretch {at + 1}: {heading(stretch, briefing.gaps, margin)}\n")
     if stretch.equal_time_point { text.add("  starts at an equal-time point\n") }
     text.add("  from {point_text(stretch.start)}\n")
     text.add("  to   {point_text(stretch.end)}\n")
@@ -75,15 +75,21 @@ pub fn briefing_as_text(briefing: Briefing) -> Text {
 }
 
 // The name comes last, so that nothing in it can pass for the status or the gap.
-fn heading(stretch: Stretch, gaps: [Gap]) -> Text {
+fn heading(stretch: Stretch, gaps: [Gap], margin: MarginMinutes) -> Text {
   gap = gaps.partition_point(each => each.start.time <= stretch.start.time)
   named = stretch.airport else return "out of reach, in Gap {gap}; the plan has no airports"
   airport = "airports[{named.index}], {escaped(named.name)}"
   match stretch.status {
     :covered => "covered by {airport}"
-    :closed => "closed on arrival, in Gap {gap}; the nearest is {airport}"
+    :closed => "{closed_text(margin)}, in Gap {gap}; the nearest is {airport}"
     :out_of_reach => "out of reach, in Gap {gap}; the nearest is {airport}"
   }
+}
+
+table closed_text(margin: MarginMinutes) -> Text {
+  0    => "closed on arrival"
+  1    => "closed within 1 minute of arrival"
+  else => "closed within {margin} minutes of arrival"
 }
 
 fn escaped(name: Str) -> Text {

@@ -83,6 +83,13 @@ test "a time outside the years 0 to 9999 isn't printed as another one" {
     .starts_with("+010000-01-01T00:00:00.020000Z  ")
 }
 
+test closed_text {
+  0    => "closed on arrival"
+  1    => "closed within 1 minute of arrival"
+  2    => "closed within 2 minutes of arrival"
+  1440 => "closed within 1440 minutes of arrival"
+}
+
 test escaped {
   "Nadi, Faʻaʻā"           => "Nadi, Faʻaʻā"
   "a\nb\r\tc"              => `a\nb\r\tc`
