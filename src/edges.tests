@@ -111,6 +111,19 @@ test "arrivals on a closure's edge are all covered or all one gap" (seed: u32, l
   expect tilted_gaps(seed, route, ahead(early, [closed(3h, 4h)]), limits) == [(0h, 2h)]
 }
 
+test "arrivals on a margin's edge are all covered or all one gap" (seed: u32, legs: LegCount) {
+  leeway = rounding / microsecond_of_diversion
+  on_time = each(-0.5 + leeway, 0.0, 0.5 - leeway)
+  early = -0.5 - leeway
+  route = eastbound(legs)
+  limits = Limits { ..reaching(30.0), margin_minutes: 30 }
+  (later, earlier) = (closed(270m, 5h), closed(3h, 210m))
+  expect tilted_gaps(seed, route, ahead(on_time, [later]), limits) == [(0h, 2h)]
+  expect tilted_gaps(seed, route, ahead(on_time, [earlier]), limits) == []
+  expect tilted_gaps(seed, route, ahead(early, [later]), limits) == []
+  expect tilted_gaps(seed, route, ahead(early, [earlier]), limits) == [(0h, 2h)]
+}
+
 test "a gap on a closure's edge ends where the aircraft passes over" (seed: u32, legs: LegCount) {
   // Every diversion arrives at 84 minutes until the airport is overhead, and later after that.
   below = airport(0.0, 7.0, [closed(84m, 84m + 1us)])
@@ -178,13 +191,29 @@ test "a closure never shortens a gap, even where rounding decides" (seed: u32, l
   expect before.all(gap => after.any(wider => wider.0 <= gap.0 and gap.1 <= wider.1))
 }
 
+test "a larger margin never shortens a gap, even where rounding decides" (
+  seed: u32,
+  legs: LegCount,
+) {
+  // Rounding decides at a margin of 30 for the first two, and with no margin for the third.
+  only = ahead(-0.5, [each(closed(270m, 5h), closed(3h, 210m), closed(4h, 4h + 1us))])
+  found = [0, 1, 29, 30, 31].map(margin_minutes => {
+    tilted_gaps(seed, eastbound(legs), only, Limits { ..reaching(30.0), margin_minutes })
+  })
+
+  for at, after in found[1..] {
+    expect found[at].all(gap => after.any(wider => wider.0 <= gap.0 and gap.1 <= wider.1))
+  }
+}
+
 test "a closure outside the windows makes no gap, even where rounding decides" (
   seed: u32,
   legs: LegCount,
 ) {
   // The second airport is nearer, and takes over twice, so stretches end in the middle of legs.
   airports = [ahead(-0.5, []), airport(0.0, 0.0, [closed(20m, 100m), closed(130m, 9h)])]
-  plan = tilted_plan(seed, eastbound(legs), airports, reaching(30.0))
+  limits = Limits { ..reaching(30.0), margin_minutes: each(0, 5) }
+  plan = tilted_plan(seed, eastbound(legs), airports, limits)
   expect find_gaps(fixtures.closed_outside_windows(plan)) == []
 }
 

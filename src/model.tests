@@ -3,7 +3,8 @@
 // library.
 import random
 import ./coverage {
-  Airport, Closure, Gap, Limits, Plan, Position, Status, Stretch, Waypoint, find_gaps,
+  Airport, Closure, Gap, Limits, MarginMinutes, Plan, Position, Status, Stretch, Waypoint,
+  find_gaps,
 }
 import ./fixtures { checked_briefing, made_distinct, takeoff }
 
@@ -76,7 +77,13 @@ fn status_of(airport: Airport, nm: F64, moment: Moment, limits: Limits) -> Statu
   minutes = nm / limits.speed_knots * 60.0
   if nm > limits.max_distance_nm or minutes > limits.max_minutes { return :out_of_reach }
   arrival = moment + ((minutes * 60e6).round().to_int() else panic("too long")) * 1us
-  is_closed = airport.closures.any(closure => closure.from <= arrival < closure.until)
+  margin = limits.margin_minutes * 60s
+
+  // The moment of a closure that's nearest to the arrival is within the margin if any is.
+  is_closed = airport.closures.any(closure => {
+    (max(closure.from, min(arrival, closure.until - 1us)) - arrival).abs() <= margin
+  })
+
   if is_closed { :closed } else { :covered }
 }
 
@@ -187,9 +194,14 @@ fn random_plan(scene: Scene, style: Style, seed: u32) -> Plan {
     speed_knots,
     max_distance_nm: scene.degrees * 60.0 * between(edit rng, 0.2, 1.3),
     max_minutes: longest.float_seconds() / 60.0 * between(edit rng, 0.2, 1.3),
+    margin_minutes: if rng.chance(0.5) { 0 } else { rng.between(1, 1 + longest / 10m) },
   }
 
   Plan { limits, waypoints, airports: made_distinct(airports) }
+}
+
+fn with_margin(plan: Plan, margin_minutes: MarginMinutes) -> Plan {
+  Plan { ..plan, limits: Limits { ..plan.limits, margin_minutes } }
 }
 
 fn landing(plan: Plan) -> Moment { plan.waypoints[plan.waypoints.size - 1].time }
@@ -222,11 +234,12 @@ test "each end of a gap has the model's microsecond, place and distance" (scene:
 }
 
 test "an arrival a tenth of a microsecond from a closure's edge is rounded to it" {
-  check_edges(random_plan(:atlantic, :short, 131075))
+  check_edges(with_margin(random_plan(:atlantic, :short, 131075), 0))
 }
 
 // Sampling seldom lands in the shortest gaps, so this makes one. It searches the model for the
-// earliest or the latest arrival from a leg, and closes the airport for a millisecond either side.
+// earliest or the latest arrival from a leg, and closes the airport for a millisecond either side
+// of where that arrival's margin ends.
 test "a closure that barely meets the earliest or latest arrival makes a gap" (
   scene: Scene,
   seed: u32,
@@ -243,7 +256,9 @@ test "a closure that barely meets the earliest or latest arrival makes a gap" (
     if is_rising == wants_earliest { high -= third } else { low += third }
   }
 
+  margin = sample.limits.margin_minutes * 60s
   extreme = arrival(waypoints, low, position, sample.limits)
+    + if wants_earliest { -margin } else { margin }
   closure = Closure { from: extreme - 1ms, until: extreme + 1ms }
   plan = Plan {
     limits: Limits { ..sample.limits, max_distance_nm: 1e9, max_minutes: 1e9 },
@@ -300,6 +315,16 @@ test "adding a closure never removes or shortens a gap" (scene: Scene, seed: u32
 
   after = find_gaps(plan)
   for gap in before {
+    expect after.any(wider => wider.start.time <= gap.start.time and gap.end.time <= wider.end.time)
+  }
+}
+
+test "a larger margin never removes or shortens a gap" (scene: Scene, seed: u32, choice: u32) {
+  var rng = random.new(choice)
+  plan = random_plan(scene, each(Style.all), seed)
+  margin = plan.limits.margin_minutes
+  after = find_gaps(with_margin(plan, each(margin + 1, rng.between(margin, 1440))))
+  for gap in find_gaps(plan) {
     expect after.any(wider => wider.start.time <= gap.start.time and gap.end.time <= wider.end.time)
   }
 }
@@ -393,8 +418,9 @@ test "a stretch has the model's longest diversion and window" (scene: Scene, see
 
     window = stretch.window else continue
     to = plan.airports[index].position
-    late = peak(plan, stretch, at => micros_late(plan, at, to, window.latest))
-    early = peak(plan, stretch, at => -micros_late(plan, at, to, window.earliest))
+    margin = plan.limits.margin_minutes * 60s
+    late = peak(plan, stretch, at => micros_late(plan, at, to, window.latest - margin))
+    early = peak(plan, stretch, at => -micros_late(plan, at, to, window.earliest + margin))
     expect late.abs() <= 0.51 and early.abs() <= 0.51
   }
 }
