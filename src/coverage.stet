@@ -353,3 +353,31 @@ pub proof fn closures_never_shorten_a_gap(before: Plan, after: Plan, moment: Mom
     }
   }
 }
+
+// `after` is the same plan with a margin that's at least as large.
+pub proof fn larger_margin_never_shortens_a_gap(before: Plan, after: Plan, moment: Moment) {
+  require identical(after.waypoints, before.waypoints), identical(after.airports, before.airports)
+  require after.limits.only_widens_margin_of(before.limits)
+
+  claim if find_gaps(before) returns gaps_before
+      and find_gaps(after) returns gaps_after
+      and before.is_well_searched()
+      and after.is_well_searched()
+      and covers(gaps_before.map(gap => gap.span()), moment) {
+    covers(gaps_after.map(gap => gap.span()), moment)
+  } by {
+    prove every leg in Route(before.waypoints).legs {
+      if can_divert(leg, after.alternates(), after.limits, moment) {
+        can_divert(leg, before.alternates(), before.limits, moment)
+      }
+    } by {
+      diversion.larger_margin_never_helps(
+        leg,
+        before.alternates(),
+        before.limits,
+        after.limits,
+        moment,
+      )
+    }
+  }
+}

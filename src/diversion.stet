@@ -107,8 +107,24 @@ fn Diversion.has_not_reopened(self, moment: Moment, closure: Closure) -> Bool {
 }
 
 spec fn Diversion.is_open(self, moment: Moment, closures: [Closure]) -> Bool {
+  margin = @limits.margin_minutes * 60s
   every closure in closures {
-    not (@has_closed(moment, closure) and @has_not_reopened(moment, closure))
+    closure.from - @arrival(moment) > margin or @arrival(moment) - closure.until >= margin
+  }
+}
+
+// The rule in the planner's words: no moment within the margin of the arrival is in any closure.
+pub proof fn open_means_all_through_the_margin(
+  diversion: Diversion,
+  moment: Moment,
+  closures: [Closure],
+) {
+  spec arrival = diversion.arrival(moment)
+  spec margin = diversion.limits.margin_minutes * 60s
+  claim diversion.is_open(moment, closures) == every closure in closures {
+    every closed: Moment {
+      not (closure.from <= closed < closure.until and -margin <= closed - arrival <= margin)
+    }
   }
 }
 
@@ -349,4 +365,23 @@ pub proof fn closures_never_help(
   }
 
   claim if can_divert(leg, after, limits, moment) { can_divert(leg, before, limits, moment) }
+}
+
+pub spec fn Limits.only_widens_margin_of(self, before: Limits) -> Bool {
+  @margin_minutes >= before.margin_minutes
+    and identical(self, Limits { ..before, margin_minutes: @margin_minutes })
+}
+
+pub proof fn larger_margin_never_helps(
+  leg: Leg,
+  alternates: [Alternate],
+  before: Limits,
+  after: Limits,
+  moment: Moment,
+) {
+  require after.only_widens_margin_of(before)
+
+  claim if can_divert(leg, alternates, after, moment) {
+    can_divert(leg, alternates, before, moment)
+  }
 }
