@@ -12,13 +12,15 @@ sed -n '/^```stet$/,/^```$/{/^```/!p;}' "$project/README.md" > src/main.stet
 stet run > out
 echo '2027-01-15T10:32:07.286038Z to 2027-01-15T15:00:00.000Z: 2113 nm' | diff - out
 
-# A caller can do all that the command does: read a plan, refuse a number that's out of range, tell
-# the refusals of a route apart, find a repeated airport, and write the gaps or a briefing.
+# A caller can do all that the command does: read a plan, refuse a number that's out of range, set
+# a margin, tell the refusals of a route apart, find a repeated airport, and write the gaps or a
+# briefing.
 cat > src/main.stet <<'END'
 import json
 import planning/coverage {
   Airport, Closure, Gap, Latitude, Longitude, Plan, Positive, RepeatKind, RepeatedAirport,
   RouteError, RoutePoint, Briefing, DiversionLength, NamedAirport, Status, Stretch, Window,
+  MarginMinutes,
 }
 
 fn gaps_in(source: Str) -> List<Gap> { coverage.find_gaps(json.decode_strict<Plan>(source)) }
@@ -42,6 +44,13 @@ test "the example's gaps can be read and written" {
   expect gaps[0].duration() == 33m + 53_048_548us
   expect json.decode<List<Gap>>(json.encode(gaps)) == gaps
   expect gaps_in(example.replace("T13:00", "T09:00")) fails RouteError.out_of_order(1)
+}
+
+test "a margin can be checked and set" {
+  expect MarginMinutes.of(1441) is none
+  var plan = json.decode_strict<Plan>(example)
+  plan.limits.margin_minutes = MarginMinutes.of(15) else panic("it's in range")
+  expect "{coverage.find_gaps(plan)[1].start.time}".starts_with("2027-01-06T14:30:51.33")
 }
 
 fn repeat_in(plan: Plan) -> (Int, Int, RepeatKind)? {

@@ -54,6 +54,16 @@ for i, gap in enumerate(gaps):
     assert datetime.fromisoformat(gap["start"]["time"]).isoformat() == at(800 * i + 360.000001), gap
     assert datetime.fromisoformat(gap["end"]["time"]).isoformat() == at(800 * i + 440), gap
 
+# With the largest margin, a closure that ended ten hours before takeoff blocks every arrival.
+limits["margin_minutes"] = 1440
+for airport in airports:
+    airport.setdefault("closures", [{"from": at(-36_001), "until": at(-36_000)}])
+run = run_plan()
+assert run.returncode == 1, run.stderr
+[gap] = json.loads(run.stdout)["gaps"]
+ends = [datetime.fromisoformat(gap[end]["time"]).isoformat() for end in ["start", "end"]]
+assert ends == [at(0), at(4 * LEGS)], gap
+
 # A repeat is refused though it's last in the list, and never in reach.
 last = len(airports) - 1
 airports.append({"name": "again", "position": airports[last]["position"]})
