@@ -31,12 +31,17 @@ A plan is JSON, as in [examples/pacific.json](examples/pacific.json):
 
 | Field | What it holds |
 |-|-|
-| `limits` | `speed_knots`, the ground speed of a diversion, and `max_distance_nm` and `max_minutes`. All are above 0. |
+| `limits` | `speed_knots`, the ground speed of a diversion, and `max_distance_nm` and `max_minutes`. All are above 0. Optionally `margin_minutes`, a whole number from 0 to 1440. |
 | `waypoints` | Two or more, each with a `time` and a `position`. Each is later than the one before. |
 | `airports` | Each has a `name`, a `position`, and optionally `closures`, each with `from` and `until`. |
 
 A position has `lat` (-90 to 90) and `lon` (-180 to 180), in degrees north and east. A time is
 RFC 3339, with its zone.
+
+With a **margin**, an airport counts as open only if it's open at every moment from that many minutes
+before the arrival to that many after it, both included. That goes for every closure, even one that's
+over before takeoff or begins after landing. The margin isn't flying time, so it counts toward neither
+`max_minutes` nor a diversion's minutes. It's 0 if it's left out.
 
 List each airport once, with all of its closures. A plan is refused if two airports have the same
 name or the same position, whatever their closures are and however far they are from the route.
@@ -69,16 +74,19 @@ longest diversion of any covered one. These are from [the example's](examples/pa
 | Status | What it means | Its airport |
 |-|-|-|
 | `covered` | Some airports are usable. | The nearest of those |
-| `closed` | Some are within both limits, but each would be closed on arrival. | The nearest of those |
+| `closed` | Some are within both limits, but each would be closed on arrival, or within the margin of it. | The nearest of those |
 | `out_of_reach` | None is within both limits. | The nearest of all, if the plan has any |
+
+With a margin of 30, the text says "closed within 30 minutes of arrival" for "closed on arrival".
 
 Of those within a micrometer of the nearest, the first in the plan wins. A stretch lasts while its
 status and airport stay the same, and includes its start but not its end.
 - It starts at an **equal-time point** if the airport changes, and both airports are usable at that
   microsecond and the one before.
 - Its **longest diversion** is the greatest distance to its airport from any of its moments.
-- If it's covered, its **window** is the earliest and the latest arrival from any of its moments. Both
-  are included, so a closure has to begin after the latest, or end by the earliest, to miss it.
+- If it's covered, its **window** is when its airport has to be open: from the earliest arrival from any
+  of its moments to the latest, **with the margin added on each side.** Both ends are included, so a
+  closure has to begin after `latest`, or end by `earliest`, to miss it.
 
 With `--json` too, the report has `gaps`, `stretches` and `longest_covered`. A stretch has `start`,
 `end`, `status`, `airport` (`index` from 0, and `name`), `equal_time_point`, `longest` (`nm` and
@@ -124,10 +132,12 @@ Each end of a gap has a `time`, a `position` and `flown_nm`, its distance along 
 `coverage.brief(plan)` fails in the same ways, and returns a `Briefing` with the fields of the JSON
 above. Its parts are a `Stretch`, a `Status`, a `NamedAirport`, a `DiversionLength` and a `Window`.
 
+To keep a margin, give the `Limits` another field, as in `margin_minutes: 30`.
+
 Building a `Position` or `Limits` from a number that's out of range panics, and so does a `Closure`
-that doesn't end after it begins. So check a number from outside with `Latitude.of`, `Longitude.of`
-or `Positive.of`, and compare a closure's ends. To read a `Plan` from JSON, use `json.decode_strict`,
-since `json.decode` skips a misspelled `closures`.
+that doesn't end after it begins. So check a number from outside with `Latitude.of`, `Longitude.of`,
+`Positive.of` or `MarginMinutes.of`, and compare a closure's ends. To read a `Plan` from JSON, use
+`json.decode_strict`, since `json.decode` skips a misspelled `closures` or `margin_minutes`.
 
 ## How it decides
 
@@ -144,7 +154,9 @@ since `json.decode` skips a misspelled `closures`.
   a stretch that's missed is never over 10 meters long.
 - **Touching a limit counts as being within it,** give or take a micrometer. So two limits that just
   meet leave no gap, and a route that grazes a limit from outside is covered for that instant.
-- An airport is closed to an arrival at exactly `from`, and open to one at exactly `until`.
+- An airport is closed at exactly `from`, and open at exactly `until`. So with a margin, it's closed
+  to an arrival that's exactly the margin before `from`, and open to one that long after `until`. Below,
+  "a closure's edge" means those two arrivals.
 
 ### On the edge
 
@@ -189,11 +201,12 @@ Proved, for every plan on which `find_gaps` returns or fails:
 - Every airport goes into the search with its own place and all of its closures. It's in reach just
   when the distance found to it meets both limits, give or take a micrometer.
 - **If the cuts and the skipping are right,** a microsecond of the flight is in a gap just when no
-  airport is both in reach and open at the arrival time that's found for it. "Right" means that
-  between two cuts no limit or end of a closure is crossed twice, and that an airport that's skipped
-  as far away is never in reach. Rounding can break that on a tolerance's edge, and this proof then
-  says nothing about the plan.
-- If they're right for both plans, adding closures to airports never removes or shortens a gap.
+  airport is both in reach and open at every moment within the margin of the arrival time that's found
+  for it. "Right" means that between two cuts no limit or closure's edge is crossed twice, and that an
+  airport that's skipped as far away is never in reach. Rounding can break that on a tolerance's edge,
+  and this proof then says nothing about the plan.
+- If they're right for both plans, adding closures to airports never removes or shortens a gap, and
+  nor does a larger margin.
 
 Proved, for every plan on which `brief` returns or fails:
 - It refuses the same plans as `find_gaps`, with the same type of failure and the same repeat.
@@ -215,11 +228,11 @@ Only tested:
 - Those conditions, on random legs and airports all over the globe.
 - The trigonometry: positions, distances and arrival times. Gaps are compared with worked cases, and
   on random plans with a separate model, to the microsecond. Those plans have up to 30 legs, holds,
-  waypoints and airports exactly on a pole, and waypoints a hair apart.
+  waypoints and airports exactly on a pole, and waypoints a hair apart. Half of them have a margin.
 - All that "On the edge" says of legs up to 9,000 nm, on routes that are tilted to random places and
   headings.
-- That adding a closure never removes or shortens a gap, without that condition: on random plans,
-  and where arrivals stay on a tolerance's edge.
+- That adding a closure or enlarging the margin never removes or shortens a gap, without that
+  condition: on random plans, and where arrivals stay on a tolerance's edge.
 - The rest of a briefing, against worked cases and the model: `closed` or `out_of_reach`, an uncovered
   stretch's airport, who wins a tie, that two stretches in a row differ, equal-time points, longest
   diversions and windows.
@@ -227,12 +240,13 @@ Only tested:
   airport at all other times: on random plans, and where arrivals stay on a tolerance's edge.
 - That an uncovered stretch of over 10 meters is found, on legs from a microsecond to hours long.
 - That the antimeridian changes nothing, by examples and by turning random plans around the globe.
-- That another project can add the library, run the example above, handle a repeated airport, and
-  get a briefing.
+- That another project can add the library, run the example above, set a margin, handle a repeated
+  airport, and get a briefing.
 - Reading plans, printing gaps, briefings and refusals, the exit codes, and which waypoint a refusal
   names.
 - That nothing panics, on plans whose numbers and times go to the ends of their ranges.
 
-Checked at run time: the ranges of coordinates and limits, and that a closure ends after it begins.
-The command refuses a plan that breaks one. A caller of the library who builds such a value panics.
-A briefing also checks that each choice of airport lasts at least a microsecond, and would panic if not.
+Checked at run time: the ranges of coordinates, limits and the margin, and that a closure ends after it
+begins. The command refuses a plan that breaks one. A caller of the library who builds such a value
+panics. A briefing also checks that each choice of airport lasts at least a microsecond, and would
+panic if not.

@@ -36,7 +36,7 @@ fn Limits.reach_nm(self) -> F64 {
   min(@max_distance_nm + tolerance_nm, @speed_knots * (@max_minutes / 60.0) + tolerance_nm)
 }
 
-// The airport is closed to an aircraft that arrives at `from` or later, but before `until`.
+// The airport is closed at `from` and later, but before `until`.
 pub data Closure is Json { from: Moment, until: Moment }
   where from < until, "a closure has to end after it begins"
 
@@ -133,8 +133,8 @@ spec fn Diversion.is_usable(self, moment: Moment, closures: [Closure]) -> Bool {
   @is_in_reach(moment) and @is_open(moment, closures)
 }
 
-// What the cuts are for: within the piece, the limit and each end of a closure are crossed at most
-// once. That rests on trigonometry in floats, so it's tested and not proved.
+// What the cuts are for: within the piece, the limit and each end of a closure's margin are crossed
+// at most once. That rests on trigonometry in floats, so it's tested and not proved.
 spec fn Diversion.crosses_once(self, piece: Span, closures: [Closure]) -> Bool {
   changes_at_most_once(piece, moment => @is_in_reach(moment)) and every closure in closures {
     changes_at_most_once(piece, moment => @has_closed(moment, closure))
