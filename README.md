@@ -187,55 +187,64 @@ meters of all the others.
 
 ## What's proved, and what's only tested
 
-Proved, for every plan on which `find_gaps` returns or fails:
+The proofs are about the library. They take each position, distance and arrival time as the program
+works it out. **That those are the true ones is only tested,** and so is counting the time to fly to an
+airport. The proofs don't rule out a panic, and they leave out the instant of the last waypoint, which
+needs no airport.
+
+Proved of `find_gaps`:
 - Gaps lie within the flight and are in order. None is empty, and no two touch or overlap.
 - With no airports, the whole flight is a gap.
 - A route is refused just when it has under two waypoints, times that don't rise, a leg whose ends
-  are found to be opposite, or a leg that's found to be over 10 meters for each of its microseconds.
+  are opposite, or a leg that's flown at over 10,000 km a second. The failure is a `RouteError`.
 - A plan whose route is accepted is refused just when two airports have the same name or the same
   position. The failure holds the first entry that's a repeat, the earliest one that it repeats, and
-  what they share. A route that's refused always fails with a `RouteError`.
+  what they share.
 - Each leg is the arc between its own two waypoints. Each end of a gap is on the leg that's flown at
-  its time, as far along as that time is, and its distance counts every leg before. The trigonometry
-  that makes an arc, measures it and finds a place on it is only tested.
+  its time, as far along as that time is, and its distance counts every leg before.
 - Every airport goes into the search with its own place and all of its closures. It's in reach just
-  when the distance found to it meets both limits, give or take a micrometer.
-- **If the cuts and the skipping are right,** a microsecond of the flight is in a gap just when no
-  airport is both in reach and open at every moment within the margin of the arrival time that's found
-  for it. "Right" means that between two cuts no limit or closure's edge is crossed twice, and that an
-  airport that's skipped as far away is never in reach. Rounding can break that on a tolerance's edge,
-  and this proof then says nothing about the plan.
-- If they're right for both plans, adding closures to airports never removes or shortens a gap, and
-  nor does a larger margin.
+  when its distance meets both limits, give or take a micrometer.
 
-Proved, for every plan on which `brief` returns or fails:
+Proved of `brief`:
 - It refuses the same plans as `find_gaps`, with the same type of failure and the same repeat.
-- Every moment before the last waypoint is in exactly one stretch. They're in order, and none is empty.
-- A moment's stretch is uncovered just when the moment is in one of the briefing's gaps, and just when
-  it's in one that `find_gaps` returns. That holds even where rounding decides.
-- **If the cuts and the skipping are right,** a covered stretch's airport is usable at every moment
-  of it.
-- **If the comparisons are right too,** the distance found to another usable airport is never shorter
-  by over a micrometer. "Right" means that, for any two airports, whether one is that much nearer
-  changes at most once on each side of where their difference turns, and that one that's skipped as
-  clearly farther never is. Rounding can break that on a tie's edge, and this proof then says nothing
-  about the leg.
+- Every moment of the flight is in exactly one stretch, and the stretches are in order. That none is
+  empty is checked on every call.
+- The uncovered stretches make up exactly the briefing's gaps, which have the same times as those of
+  `find_gaps`. That holds even where rounding decides.
 
-No proof says that the distance or the arrival time that's found is the true one. So it's only tested
-that the time to fly to an airport is counted.
+Proved **only if the search's shortcuts are right** for the plan:
+- A microsecond of the flight is in a gap just when no airport is usable. A usable airport is in reach,
+  and is open at every moment within the margin of the arrival.
+- Adding closures never removes or shortens a gap, and nor does a larger margin. The shortcuts have to
+  be right both before and after the change.
+- A covered stretch's airport is usable at every moment of it, and no usable airport is nearer by over
+  a micrometer.
+
+The search doesn't try every airport at every microsecond. It takes these shortcuts:
+- It cuts each leg into pieces, and assumes that no limit or closure's edge is crossed twice in one.
+- It skips an airport that's far from a leg, and assumes that it's never in reach.
+- To find the nearest, it compares airports in pairs. It assumes that one gains or loses a lead of over
+  a micrometer at most once on each side of where the difference between their distances turns around.
+- It skips comparing an airport that's clearly farther than another at two moments of a leg, and
+  assumes that it's never the nearer one between them.
+
+**That the shortcuts are right is only tested, and the program doesn't check them as it runs.**
+Rounding can break them in the cases under "On the edge". If it does, the three proofs that rest on
+them may say nothing about any part of that plan.
 
 Only tested:
-- Those conditions, on random legs and airports all over the globe.
+- The shortcuts, on random legs and airports all over the globe.
 - The trigonometry: positions, distances and arrival times. Gaps are compared with worked cases, and
   on random plans with a separate model, to the microsecond. Those plans have up to 30 legs, holds,
   waypoints and airports exactly on a pole, and waypoints a hair apart. Half of them have a margin.
 - All that "On the edge" says of legs up to 9,000 nm, on routes that are tilted to random places and
   headings.
-- That adding a closure or enlarging the margin never removes or shortens a gap, without that
-  condition: on random plans, and where arrivals stay on a tolerance's edge.
+- That adding a closure or enlarging the margin never removes or shortens a gap, even where rounding
+  decides: on random plans, and where arrivals stay on a tolerance's edge.
 - The rest of a briefing, against worked cases and the model: `closed` or `out_of_reach`, an uncovered
   stretch's airport, who wins a tie, that two stretches in a row differ, equal-time points, longest
-  diversions and windows.
+  diversions, and windows with their margin.
+- The airports' names in a briefing, and its positions and distances along the route, by examples.
 - That a closure outside its airport's windows never makes or lengthens a gap, by closing every
   airport at all other times: on random plans, and where arrivals stay on a tolerance's edge.
 - That an uncovered stretch of over 10 meters is found, on legs from a microsecond to hours long.
