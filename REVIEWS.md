@@ -36,3 +36,39 @@ README.md or NOTES.md allows each of these, so none is counted as a bug. The wor
 5. **The instant of the last waypoint isn't checked, which round times can hit.** Hold over the only
    airport until 04:00, with a margin of 30 and a closure from 04:30. There are no gaps, and it exits
    with 0, though the ticket includes both ends of the margin. A closure a microsecond sooner makes a gap.
+
+## 2027-01-07, of aee97f5: no bug found
+
+This review looked where the one above didn't.
+
+### What I tried
+- README.md's precision, against a model with 50 digits: about 660,000 moments of 12,000 plans,
+  including the first and last microsecond of every stretch. Legs ran from millimeters to 9,000 nm.
+  Every status and airport was right outside the 25 nanometers where rounding decides, and every
+  arrival was in its window.
+- 8,000 plans in whole degrees and half hours, where exact ties are common, against the same model,
+  with their equal-time points. I also changed each in one way at a time: mirrored, flown backward,
+  shuffled, given another waypoint, wider limits or one airport fewer, with its closures doubled or
+  widened by hand in place of the margin, and moved to 1970, 2038 or a leap day in mixed time zones.
+  The answers changed just as they should. Each text briefing had its JSON's times, places and gaps.
+- The command line and files: wrong or extra arguments, links, a folder, a named pipe, slow input,
+  closed streams and signals. No failure exited with 0 or 1.
+- A byte-order mark, UTF-16, Latin-1, a plan inside another, a field repeated through an escape,
+  35 ways to write a time, and every Unicode character in a name. Each was read rightly or refused.
+- The library from a project with a `route` module of its own, at every margin, on all cores at once.
+- Large plans of other shapes. With 300 legs and 5,000 airports, each with a year of nightly closures
+  (141 MB), a briefing took under 3 seconds. With a waypoint every second for 12.5 hours, it took 6.
+
+### For the owner to decide
+README.md or NOTES.md allows each of these. The five above are still open.
+1. **Two more ways to lose a closure with no warning,** which belong with 1 and 2 above. Each makes the
+   example's Gap 2 disappear.
+   - Rename Midway "Ísafjörður", and add "ÍSAFJÖRÐUR" at 28.2017, -177.3806. Only the case of A to Z
+     is ignored, so those are two airports.
+   - Give Midway `"closures": null`, and read the plan with `json.decode`. The command refuses that.
+     README.md warns only of a misspelled field.
+2. **An exact tie can put a stretch of one microsecond in a briefing.** With the example's limits, fly
+   from -10, 0 to 0, -10 in an hour, with "E" at 0, 5 and then "W" at 0, -5. Stretch 1 names E for a
+   microsecond and gives it a window, so a dispatcher may think that E has to be open. The 8,000 plans
+   in round numbers had 268 stretches that short. The briefing's ticket asks for every stretch, however
+   short. Should a tie that lasts an instant go to the airport that's the nearest just after it?
