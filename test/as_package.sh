@@ -23,7 +23,9 @@ import planning/coverage {
   MarginMinutes,
 }
 
-fn gaps_in(source: Str) -> List<Gap> { coverage.find_gaps(json.decode_strict<Plan>(source)) }
+fn plan_in(source: Str) -> Plan { json.decode<Plan>(source) }
+
+fn gaps_in(source: Str) -> List<Gap> { coverage.find_gaps(plan_in(source)) }
 
 fn waypoint_named(error: RouteError) -> Int? {
   match error {
@@ -48,9 +50,48 @@ test "the example's gaps can be read and written" {
 
 test "a margin can be checked and set" {
   expect MarginMinutes.of(1441) is none
-  var plan = json.decode_strict<Plan>(example)
+  var plan = plan_in(example)
   plan.limits.margin_minutes = MarginMinutes.of(15) else panic("it's in range")
   expect "{coverage.find_gaps(plan)[1].start.time}".starts_with("2027-01-06T14:30:51.33")
+}
+
+fn why_unread(source: Str) -> Text? {
+  _ = plan_in(source) catch e { return "{e}" }
+  none
+}
+
+fn with_limit(field: Str) -> Text { example.replace("180}", "180, {field}}") }
+
+test "a margin is read" {
+  gap = gaps_in(with_limit(`"margin_minutes": 15`))[1]
+  expect [gap.start, gap.end].map(end => "{(end.time + 500us).round_down(1ms)}")
+    == ["2027-01-06T14:30:51.332Z", "2027-01-06T14:52:31.395Z"]
+}
+
+test "a closure or the margin isn't lost in reading" {
+  closures = `[{"from": "2027-01-06T15:00:00Z", "until": "2027-01-06T18:00:00Z"}]`
+  (source, words) = each(
+    (example.replace("closures", "closure"), `"airports[2]": line 14: closure isn't allowed`),
+    (example.replace(closures, "null"), `"airports[2].closures": is null`),
+    (with_limit(`"margin_minute": 30`), "margin_minute isn't allowed"),
+    (with_limit(`"margin_minutes": 30.0`), `"limits.margin_minutes": must be a whole number`),
+  )
+  expect why_unread(source) is some(why) and why.contains(words)
+}
+
+test "a value that's out of range, or text that's cut off, fails with no panic" {
+  expect why_unread(example.replace("28.2", "91"))
+    == `"airports[2].position.lat": must be from -90 to 90`
+  expect why_unread(example.replace("T18:00", "T14:00"))
+    == `"airports[2].closures[0]": a closure has to end after it begins`
+  expect why_unread(example[..100]) is not none and why_unread("") is not none
+}
+
+test "a plan with a second Midway is read, and then refused" {
+  again = `{"name": "Midway", "position": {"lat": 28.2, "lon": -177.38}}`
+  plan = plan_in(example.replace("}\n  ]\n}", "}, {again}]}"))
+  expect coverage.find_gaps(plan) fails RepeatedAirport { earlier: 2, later: 4, .. }
+  expect coverage.brief(plan) fails RepeatedAirport { earlier: 2, later: 4, .. }
 }
 
 fn repeat_in(plan: Plan) -> (Int, Int, RepeatKind)? {
@@ -62,7 +103,7 @@ fn repeat_in(plan: Plan) -> (Int, Int, RepeatKind)? {
 }
 
 test "a second entry for Midway is a failure that holds both places in the list" {
-  var plan = json.decode_strict<Plan>(example)
+  var plan = plan_in(example)
   expect repeat_in(plan) is none
   evening = json.decode<Closure>(`{"from": "2027-01-06T20:00:00Z", "until": "2027-01-06T21:00:00Z"}`)
   plan.airports.push(Airport { ..plan.airports[2], closures: [evening] })
@@ -76,7 +117,7 @@ fn facts(stretch: Stretch) -> (Status, Text, Bool, Text) {
 }
 
 test "the example's briefing can be read and written" {
-  briefing: Briefing = coverage.brief(json.decode_strict<Plan>(example))
+  briefing: Briefing = coverage.brief(plan_in(example))
   expect briefing.gaps == gaps_in(example)
   expect briefing.stretches.map(stretch => facts(stretch)) == [
     (:covered, "Narita", false, "900.000"),
