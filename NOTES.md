@@ -29,6 +29,8 @@ the edge"). There, rules 1, 2, 4, 6 and 11 hold only give or take that distance.
     by over a micrometer.
 12. Adding a closure that misses all of its airport's windows never makes or lengthens a gap.
 13. A larger margin never removes or shortens a gap.
+14. A plan that the library reads gets the same answer as from the command, and one that the command
+    refuses is never answered that way. Reading never panics.
 
 ## Other rules
 - The instant of the last waypoint needs no airport. So a destination that closes at exactly that

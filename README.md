@@ -98,6 +98,30 @@ name as given, and the text shows its control characters escaped.
 In your own project, run `stet add DIR/src planning/coverage`, where DIR is this project's folder.
 The library uses no files, clock or network.
 
+Read a plan's JSON, as text or as bytes, with `coverage.read_plan`:
+
+```stet
+import io
+import planning/coverage { ReadError }
+
+fn main() -> u8 {
+  plan = coverage.read_plan(io.read_stdin()) catch ReadError(e) {
+    Log.line("can't read the plan: {e}")
+    return 2
+  }
+
+  Console.print("{coverage.find_gaps(plan).size} gaps")
+  0
+}
+```
+
+It's the command's own reader, so it reads the same plans, and its `ReadError` says what's wrong and
+where in the same words. **Any other reader, such as `json.decode`, may silently drop a closure or the
+margin,** and so hide a gap. A bad route or a repeated airport is read, and is refused when you ask for
+gaps or a briefing.
+
+You can also build a plan in code:
+
 ```stet
 import planning/coverage { Airport, Closure, Limits, Plan, Position, Waypoint }
 
@@ -136,8 +160,7 @@ To keep a margin, give the `Limits` another field, as in `margin_minutes: 30`.
 
 Building a `Position` or `Limits` from a number that's out of range panics, and so does a `Closure`
 that doesn't end after it begins. So check a number from outside with `Latitude.of`, `Longitude.of`,
-`Positive.of` or `MarginMinutes.of`, and compare a closure's ends. To read a `Plan` from JSON, use
-`json.decode_strict`, since `json.decode` skips a misspelled `closures` or `margin_minutes`.
+`Positive.of` or `MarginMinutes.of`, and compare a closure's ends. `read_plan` checks them all for you.
 
 ## How it decides
 
@@ -189,8 +212,9 @@ meters of all the others.
 
 The proofs are about the library. They take each position, distance and arrival time as the program
 works it out. **That those are the true ones is only tested,** and so is counting the time to fly to an
-airport. The proofs don't rule out a panic, and they leave out the instant of the last waypoint, which
-needs no airport.
+airport. They leave out the instant of the last waypoint, which needs no airport.
+
+Proved of `read_plan`: it never panics, whatever it's given. No other proof rules out a panic.
 
 Proved of `find_gaps`:
 - Gaps lie within the flight and are in order. None is empty, and no two touch or overlap.
@@ -249,13 +273,14 @@ Only tested:
   airport at all other times: on random plans, and where arrivals stay on a tolerance's edge.
 - That an uncovered stretch of over 10 meters is found, on legs from a microsecond to hours long.
 - That the antimeridian changes nothing, by examples and by turning random plans around the globe.
-- That another project can add the library, run the example above, set a margin, handle a repeated
-  airport, and get a briefing.
-- Reading plans, printing gaps, briefings and refusals, the exit codes, and which waypoint a refusal
-  names.
-- That nothing panics, on plans whose numbers and times go to the ends of their ranges.
+- That another project can add the library, run the examples above, handle a plan that can't be read,
+  set a margin, handle a repeated airport, and get a briefing.
+- Which plans are read, and that the library and the command agree: on the example with each field
+  misspelled, null or repeated, and with random bytes lost or changed.
+- Printing gaps, briefings and refusals, the exit codes, and which waypoint a refusal names.
+- That nothing else panics, on plans whose numbers and times go to the ends of their ranges.
 
 Checked at run time: the ranges of coordinates, limits and the margin, and that a closure ends after it
-begins. The command refuses a plan that breaks one. A caller of the library who builds such a value
-panics. A briefing also checks that each choice of airport lasts at least a microsecond, and would
-panic if not.
+begins. The command and `read_plan` refuse a plan that breaks one. A caller of the library who builds
+such a value panics. A briefing also checks that each choice of airport lasts at least a microsecond,
+and would panic if not.

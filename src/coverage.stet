@@ -1,5 +1,5 @@
-// The library's entry: finds the stretches of a flight where there's no airport to divert to, and
-// briefs the whole flight.
+// The library's entry: reads a plan, finds the stretches of its flight where there's no airport to
+// divert to, and briefs the whole flight.
 
 pub module
 
@@ -31,8 +31,18 @@ pub type Status = parts.Status
 pub type NamedAirport = briefing.NamedAirport
 pub type DiversionLength = briefing.DiversionLength
 pub type Window = briefing.Window
+pub type ReadError = json.Error
 
 pub data Plan is Json { limits: Limits, waypoints: List<Waypoint>, airports: List<Airport> }
+
+// Reads a plan from its JSON, as the command does, or fails and says what's wrong and where. Use no
+// other reader, since one may skip a misspelled closure or margin. A bad route or a repeated
+// airport is read, and is then refused by `find_gaps` and `brief`.
+pub fn read_plan(source: [u8]) -> Plan fails ReadError {
+  claim never panics
+
+  json.decode_strict<Plan>(source)
+}
 
 // A stretch with no usable airport. `start` is its first microsecond, and `end` is the first one
 // that's covered again, or the last waypoint.

@@ -2,9 +2,8 @@
 // briefing.
 import cli
 import io
-import json
 import system
-import ./coverage { Plan }
+import ./coverage
 import ./report
 
 // Lists the stretches of a flight where no open airport is within the diversion limits. Exits with
@@ -20,10 +19,7 @@ Options is cli.Cli { plan as "PLAN", as_json as "--json" }
 data Answer { output: Text, has_gaps: Bool }
 
 fn answer(options: Options) -> Answer {
-  source = io.reader_or_stdin(options.plan?.path()).read_all()
-
-  // It's read strictly, since a misspelled "closures" would otherwise leave an airport open.
-  plan = json.decode_strict<Plan>(source)
+  plan = coverage.read_plan(io.reader_or_stdin(options.plan?.path()).read_all())
   if options.briefing {
     found = coverage.brief(plan)
     output = if options.as_json {

@@ -2,7 +2,7 @@
 import json
 import random
 import server/scenarios { CommandResult, run_command, start_command }
-import ./coverage { Airport, Briefing, Closure, Gap, Latitude, Longitude, Position }
+import ./coverage { Airport, Briefing, Closure, Gap, Latitude, Longitude, Plan, Position }
 
 // East along the equator and over the antimeridian. The airport is 12 minutes away for each degree
 // flown, so its closure blocks the diversions from 30 minutes to 50, which is from 5 degrees to 8⅓.
@@ -485,7 +485,7 @@ fn slipped(slip: Slip, choice: Size) -> List<u8> {
 // Expects a caller of the library to get the command's briefing, or else the command's message.
 fn expect_same_as_command(source: [u8]) {
   result = run_command("--briefing --json", input: source)
-  found = coverage.brief(json.decode<Plan>(source)) catch e {
+  found = coverage.brief(coverage.read_plan(source)) catch e {
     expect result
       == CommandResult { exit_code: 2, stderr: "diversion: {system.unquoted_line("{e}")}\n" }
     return

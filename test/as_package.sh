@@ -7,8 +7,18 @@ stet new caller tool empty
 cd caller
 stet add "$project/src" planning/coverage
 
-# The program is the example in README.md.
-sed -n '/^```stet$/,/^```$/{/^```/!p;}' "$project/README.md" > src/main.stet
+# Prints the first or the second program in README.md.
+readme_example() {
+  awk -v wanted="$1" '/^```/ { inside = /stet/ && ++seen == wanted; next } inside' "$project/README.md"
+}
+
+readme_example 1 > src/main.stet
+stet run < "$project/examples/pacific.json" > out
+echo '2 gaps' | diff - out
+if sed s/closures/closure/ "$project/examples/pacific.json" | stet run 2> err; then exit 1; fi
+grep "can't read the plan: .*airports\[2\].*closure isn't allowed" err
+
+readme_example 2 > src/main.stet
 stet run > out
 echo '2027-01-15T10:32:07.286038Z to 2027-01-15T15:00:00.000Z: 2113 nm' | diff - out
 
@@ -20,12 +30,10 @@ import json
 import planning/coverage {
   Airport, Closure, Gap, Latitude, Longitude, Plan, Positive, RepeatKind, RepeatedAirport,
   RouteError, RoutePoint, Briefing, DiversionLength, NamedAirport, Status, Stretch, Window,
-  MarginMinutes,
+  MarginMinutes, ReadError,
 }
 
-fn plan_in(source: Str) -> Plan { json.decode<Plan>(source) }
-
-fn gaps_in(source: Str) -> List<Gap> { coverage.find_gaps(plan_in(source)) }
+fn gaps_in(source: Str) -> List<Gap> { coverage.find_gaps(coverage.read_plan(source)) }
 
 fn waypoint_named(error: RouteError) -> Int? {
   match error {
@@ -50,13 +58,13 @@ test "the example's gaps can be read and written" {
 
 test "a margin can be checked and set" {
   expect MarginMinutes.of(1441) is none
-  var plan = plan_in(example)
+  var plan = coverage.read_plan(example)
   plan.limits.margin_minutes = MarginMinutes.of(15) else panic("it's in range")
   expect "{coverage.find_gaps(plan)[1].start.time}".starts_with("2027-01-06T14:30:51.33")
 }
 
 fn why_unread(source: Str) -> Text? {
-  _ = plan_in(source) catch e { return "{e}" }
+  _ = coverage.read_plan(source) catch ReadError(e) { return "{e}" }
   none
 }
 
@@ -89,7 +97,7 @@ test "a value that's out of range, or text that's cut off, fails with no panic" 
 
 test "a plan with a second Midway is read, and then refused" {
   again = `{"name": "Midway", "position": {"lat": 28.2, "lon": -177.38}}`
-  plan = plan_in(example.replace("}\n  ]\n}", "}, {again}]}"))
+  plan = coverage.read_plan(example.replace("}\n  ]\n}", "}, {again}]}"))
   expect coverage.find_gaps(plan) fails RepeatedAirport { earlier: 2, later: 4, .. }
   expect coverage.brief(plan) fails RepeatedAirport { earlier: 2, later: 4, .. }
 }
@@ -103,7 +111,7 @@ fn repeat_in(plan: Plan) -> (Int, Int, RepeatKind)? {
 }
 
 test "a second entry for Midway is a failure that holds both places in the list" {
-  var plan = plan_in(example)
+  var plan = coverage.read_plan(example)
   expect repeat_in(plan) is none
   evening = json.decode<Closure>(`{"from": "2027-01-06T20:00:00Z", "until": "2027-01-06T21:00:00Z"}`)
   plan.airports.push(Airport { ..plan.airports[2], closures: [evening] })
@@ -117,7 +125,7 @@ fn facts(stretch: Stretch) -> (Status, Text, Bool, Text) {
 }
 
 test "the example's briefing can be read and written" {
-  briefing: Briefing = coverage.brief(plan_in(example))
+  briefing: Briefing = coverage.brief(coverage.read_plan(example))
   expect briefing.gaps == gaps_in(example)
   expect briefing.stretches.map(stretch => facts(stretch)) == [
     (:covered, "Narita", false, "900.000"),
