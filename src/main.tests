@@ -368,6 +368,34 @@ test "a briefing is the usual report, and then each stretch" with scenarios {
   })
 }
 
+fn window_lines(margin: Str) -> List<Text> {
+  output = run_command("--briefing", input: pacific_with_margin(margin)).stdout
+  output.lines().filter(line => line.contains("window")).map(line => "{line}")
+}
+
+test "a window's line says that it includes the margin" with scenarios {
+  words = "  arrival window, including the 30-minute margin: "
+  with_tool(() => {
+    // Midway has no window, since every arrival there is within 30 minutes of its closure.
+    lines = window_lines("30")
+    expect lines.size == 3 and lines.all(line => line.starts_with(words))
+    expect lines[0] == "{words}2027-01-06T09:30:00.000000Z to 2027-01-06T14:35:08.025137Z"
+    expect window_lines("1").size == 4
+    expect window_lines("1")[0]
+      == "  arrival window, including the 1-minute margin: "
+        + "2027-01-06T09:59:00.000000Z to 2027-01-06T14:06:08.025137Z"
+  })
+}
+
+const json_with_margin: Str = embed "../examples/pacific-briefing-margin-30.json"
+
+test "a briefing's JSON has the margin in its windows, and no words for it" with scenarios {
+  with_tool(() => {
+    expect run_command("--briefing --json", input: pacific_with_margin("30"))
+      == CommandResult { exit_code: 1, stdout: json_with_margin }
+  })
+}
+
 test "a briefing with no gaps exits with 0" with scenarios {
   covered = plan.replace("06T11:30", "05T11:30").replace("06T13:30", "05T13:30")
   with_tool(() => {
