@@ -1,5 +1,6 @@
-import ./coverage { Position }
-import ./fixtures { takeoff }
+import time
+import ./coverage { Plan, Position, Window }
+import ./fixtures { airport, reaching, takeoff, waypoint }
 
 fn point(after: Duration, lat: F64, lon: F64, flown_nm: F64) -> RoutePoint {
   RoutePoint { time: takeoff + after, position: Position { lat, lon }, flown_nm }
@@ -95,4 +96,30 @@ test escaped {
   "a\nb\r\tc"              => `a\nb\r\tc`
   "\u{0}\u{1b}[2K\u{7f}"   => `\u{0000}\u{001b}[2K\u{007f}`
   "\u{85}\u{2028}\u{202e}" => `\u{0085}\u{2028}\u{202e}`
+}
+
+// Returns the arrivals that a reader would work out from a window's line, by taking off the margin
+// that it names, if any.
+fn arrivals_in(line: Str) -> Window {
+  (words, some(times)) = line.cut_text(": ") else panic("{line}")
+  margin = (words.words().first_where(word => word.ends_with("-minute"))?.cut('-').0
+      else "0").to_int()
+    else panic("{line}")
+  [earliest, latest] =
+    times.split_text(" to ").map(each => time.parse(each) else panic("{line}")) else panic("{line}")
+  Window { earliest: earliest + margin * 1m, latest: latest - margin * 1m }
+}
+
+test "a window's line is enough to tell the arrivals, whatever the margin" (margin: MarginMinutes) {
+  var plan = Plan {
+    limits: reaching(30.0),
+    waypoints: [waypoint(0h, 0.0, 170.0), waypoint(2h, 0.0, -170.0)],
+    airports: [airport(0.0, 170.0), airport(0.0, -170.0)],
+  }
+
+  arrivals = coverage.brief(plan).stretches.filter_map(stretch => stretch.window)
+  plan.limits.margin_minutes = margin
+  lines =
+    briefing_as_text(coverage.brief(plan), margin).lines().filter(line => line.contains("window"))
+  expect arrivals.size == 2 and lines.map(line => arrivals_in(line)) == arrivals
 }
