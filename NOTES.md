@@ -1,10 +1,9 @@
 # Notes
 
 ## Open questions
-- **Should a briefing's window include the margin?** It does: it runs from the margin before the
-  earliest arrival to the margin after the latest, and the text still calls it the "arrival window".
-  The margin's ticket doesn't mention windows. But with bare arrivals, a closure that missed a window
-  by less than the margin would make a gap, against rule 12.
+- **Should the example have four windows with a margin of 30?** The ticket's case 5 says so, but it has
+  three: Narita's, Wake Island's and Honolulu's. The earliest arrival at Midway is 14:31:39, within 30
+  minutes of its closure, so a fourth would break rule 3. It has four with a margin of 0 or 1.
 
 ## Rules that must always hold
 A limit and an arrival are measured as README.md says, to a micrometer and a microsecond. Rounding

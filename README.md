@@ -77,7 +77,8 @@ longest diversion of any covered one. These are from [the example's](examples/pa
 | `closed` | Some are within both limits, but each would be closed on arrival, or within the margin of it. | The nearest of those |
 | `out_of_reach` | None is within both limits. | The nearest of all, if the plan has any |
 
-With a margin of 30, the text says "closed within 30 minutes of arrival" for "closed on arrival".
+With a margin of 30, the text says "closed within 30 minutes of arrival" for "closed on arrival", and
+"arrival window, including the 30-minute margin" for "arrival window".
 
 Of those within a micrometer of the nearest, the first in the plan wins. A stretch lasts while its
 status and airport stay the same, and includes its start but not its end.

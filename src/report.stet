@@ -63,7 +63,8 @@ pub fn briefing_as_text(briefing: Briefing, margin: MarginMinutes) -> Text {
     }
 
     if stretch.window is some(window) {
-      text.add("  arrival window: {time_text(window.earliest)} to {time_text(window.latest)}\n")
+      times = "{time_text(window.earliest)} to {time_text(window.latest)}"
+      text.add("  {window_label(margin)}: {times}\n")
     }
   }
 
@@ -90,6 +91,11 @@ table closed_text(margin: MarginMinutes) -> Text {
   0    => "closed on arrival"
   1    => "closed within 1 minute of arrival"
   else => "closed within {margin} minutes of arrival"
+}
+
+table window_label(margin: MarginMinutes) -> Text {
+  0    => "arrival window"
+  else => "arrival window, including the {margin}-minute margin"
 }
 
 fn escaped(name: Str) -> Text {
