@@ -4,15 +4,13 @@
 // choice. The difference between two distances turns at most once on a leg, at a place that has a
 // formula, so halving on each side of it finds an upset however briefly it lasts.
 import math { pi }
+import ./roster { Candidate, Roster }
 import ./route { Leg }
 import ./spans { Span }
 import ./sphere { Point }
 
-// An airport, by its index in the plan, and a span in which it may be chosen.
-pub data Candidate { airport: Int, point: Point, span: Span }
-
-spec fn Candidate.is_among(self, candidates: [Candidate]) -> Bool {
-  any each in candidates { identical(each, self) }
+spec fn is_among(candidate: Candidate, candidates: [Candidate]) -> Bool {
+  any each in candidates { identical(each, candidate) }
 }
 
 // The airport is none if there's no candidate at any moment of the span.
@@ -86,18 +84,22 @@ pub spec fn never_beats(leg: Leg, a: Point, b: Point, span: Span) -> Bool {
 // The two differ only in a tie. Then it's the nearest that keeps airports earlier in the plan out.
 data Leaders { chosen: Candidate, nearest: Candidate }
 
-fn leaders_at(leg: Leg, candidates: [Candidate], moment: Moment) -> Leaders? {
+fn leaders_at(leg: Leg, edit roster: Roster, moment: Moment) -> Leaders? {
+  spec candidates = (old roster).candidates
+  claim identical(roster.candidates, old roster.candidates)
   claim (result is none) == every each in candidates { not each.span.has(moment) }
   claim if result is some(found) {
-    found.chosen.span.has(moment) and found.chosen.is_among(candidates)
+    found.chosen.span.has(moment) and is_among(found.chosen, candidates)
   }
 
   here = leg.point_at(moment)
-  var contenders = List<Candidate>()
-  for at, candidate in candidates {
+  var contenders = List<Candidate>(), at = 0
+  while roster.next(at, Span { start: moment, end: moment + 1us }) is some(next) {
     invariant contenders.is_empty() == every done in candidates[..at] { not done.span.has(moment) }
-    invariant every kept in contenders { kept.span.has(moment) and kept.is_among(candidates) }
+    invariant every kept in contenders { kept.span.has(moment) and is_among(kept, candidates) }
 
+    candidate = roster.candidates[next]
+    at = next + 1
     if contenders.last() is some(last) and clearly_beats(last.point, candidate.point, here) {
       continue
     }
@@ -158,10 +160,12 @@ spec fn is_place_at(leg: Leg, moment: Moment, place: Point) -> Bool {
 // Returns the choice at the start of the span, and a first part of the span in which it stands. The
 // next choice may be the same. This is slow if each candidate takes over sooner than the one
 // before.
-pub fn choose(leg: Leg, candidates: [Candidate], span: Span) -> Choice {
+pub fn choose(leg: Leg, edit roster: Roster, span: Span) -> Choice {
   require leg.span.start <= span.start < span.end <= leg.span.end
 
+  spec candidates = (old roster).candidates
   spec is_well_compared = all_compare_well(leg, candidates)
+  claim identical(roster.candidates, old roster.candidates)
   claim span.start == result.span.start and span.start < result.span.end <= span.end
   claim if result.airport is some(airport) {
     is_nearest(leg, candidates, airport, result.span)
@@ -170,16 +174,14 @@ pub fn choose(leg: Leg, candidates: [Candidate], span: Span) -> Choice {
   }
 
   start = span.start
-  leaders = leaders_at(leg, candidates, start) else {
-    next = candidates.map(each => each.span.start).filter(from => start < from < span.end).min()
-    return Choice { airport: none, span: Span { start, end: next else span.end } }
-  }
+  leaders = leaders_at(leg, edit roster, start)
+    else return Choice { airport: none, span: roster.quiet_start_of(span) }
 
   chosen = leaders.chosen
   var end = min(span.end, min(chosen.span.end, leaders.nearest.span.end))
   here = leg.point_at(start)
-  var there = leg.point_at(end)
-  for at, rival in candidates {
+  var there = leg.point_at(end), at = 0
+  while roster.next(at, Span { start, end }) is some(next) {
     invariant end <= min(span.end, chosen.span.end)
     invariant is_place_at(leg, end, there)
     invariant if is_well_compared {
@@ -188,6 +190,8 @@ pub fn choose(leg: Leg, candidates: [Candidate], span: Span) -> Choice {
       }
     }
 
+    rival = roster.candidates[next]
+    at = next + 1
     prove if is_well_compared { compares_well(leg, rival.point, chosen.point) }
     if clearly_beats(chosen.point, rival.point, here)
         and clearly_beats(chosen.point, rival.point, there) {

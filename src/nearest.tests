@@ -24,9 +24,9 @@ fn candidate(
 // Returns each change of the choice along `eastbound`, with its time since takeoff.
 fn changes(candidates: [Candidate]) -> List<(Int?, Duration)> {
   leg = eastbound()
-  var found = List<(Int?, Duration)>(), rest = copy leg.span
+  var found = List<(Int?, Duration)>(), rest = copy leg.span, roster = Roster(candidates)
   while not rest.is_empty() {
-    choice = choose(leg, candidates, rest)
+    choice = choose(leg, edit roster, rest)
     if found.is_empty() or found[found.size - 1].0 != choice.airport {
       found.push((choice.airport, rest.start - takeoff))
     }

@@ -2,7 +2,8 @@
 import json { Json }
 import random
 import ./diversion { Alternate, Diversion, Limits, search_is_exact }
-import ./nearest { Candidate, compares_well, is_nearer }
+import ./nearest { compares_well, is_nearer }
+import ./roster { Candidate, Roster }
 import ./route { Leg, Route }
 import ./spans { Span, covers }
 
@@ -14,7 +15,7 @@ pub Status is Json
 pub data Part { span: Span, status: Status, airport: Int? }
 
 // The airports that each status chooses from, during one leg.
-data Candidates { usable: List<Candidate>, in_reach: List<Candidate>, all: List<Candidate> }
+data Candidates { usable: Roster, in_reach: Roster, all: Roster }
 
 spec fn offers(candidates: [Candidate], airport: Int, moment: Moment) -> Bool {
   any each in candidates { each.airport == airport and each.span.has(moment) }
@@ -54,7 +55,7 @@ fn candidates_in(whole: Candidate, take spans: List<Span>) -> List<Candidate> {
 // The usable spans are the very ones that gaps are found from, so the two agree even where rounding
 // decides.
 fn Candidates.new(leg: Leg, alternates: [Alternate], limits: Limits) -> Candidates {
-  claim are_the_usable(result.usable, leg, alternates, limits)
+  claim are_the_usable(result.usable.candidates, leg, alternates, limits)
   claim search_is_exact(leg, alternates, limits)
 
   cap = diversion.nearby(leg, limits)
@@ -76,7 +77,11 @@ fn Candidates.new(leg: Leg, alternates: [Alternate], limits: Limits) -> Candidat
     in_reach += candidates_in(whole, pieces)
   }
 
-  Candidates { usable: shuffled(usable), in_reach: shuffled(in_reach), all: shuffled(all) }
+  Candidates {
+    usable: Roster(shuffled(usable)),
+    in_reach: Roster(shuffled(in_reach)),
+    all: Roster(shuffled(all)),
+  }
 }
 
 // A plan may well list its airports in the order that's slowest to choose from, which is back along
@@ -126,25 +131,27 @@ pub spec fn is_right(
 }
 
 // Returns a part that begins the span. The next part may have the same status and airport.
-fn Candidates.first_part(self, leg: Leg, span: Span) -> Part {
+fn Candidates.first_part(edit self, leg: Leg, span: Span) -> Part {
+  claim identical(@usable.candidates, old @usable.candidates)
   claim span.start == result.span.start and span.start < result.span.end <= span.end
   claim if result.status == :covered {
-    result.airport is some(airport) and nearest.is_nearest(leg, @usable, airport, result.span)
+    result.airport is some(airport)
+      and nearest.is_nearest(leg, @usable.candidates, airport, result.span)
   } else {
-    every each in @usable { each.span.overlap(result.span).is_empty() }
+    every each in @usable.candidates { each.span.overlap(result.span).is_empty() }
   }
 
-  usable = nearest.choose(leg, @usable, span)
+  usable = nearest.choose(leg, edit @usable, span)
   if usable.airport is some(airport) {
     return Part { span: usable.span, status: :covered, airport }
   }
 
-  in_reach = nearest.choose(leg, @in_reach, usable.span)
+  in_reach = nearest.choose(leg, edit @in_reach, usable.span)
   if in_reach.airport is some(airport) {
     return Part { span: in_reach.span, status: :closed, airport }
   }
 
-  beyond = nearest.choose(leg, @all, in_reach.span)
+  beyond = nearest.choose(leg, edit @all, in_reach.span)
   Part { span: beyond.span, status: :out_of_reach, airport: beyond.airport }
 }
 
@@ -274,7 +281,7 @@ pub fn divide(flight: Route, alternates: [Alternate], limits: Limits) -> List<Pa
     invariant fill(parts, Span { start: flight.span.start, end: start }) and ends_at(parts, start)
     invariant are_right(parts, flight, alternates, limits)
 
-    candidates = Candidates(leg, alternates, limits)
+    var candidates = Candidates(leg, alternates, limits)
     while start < leg.span.end {
       invariant leg.span.start <= start <= leg.span.end
       invariant fill(parts, Span { start: flight.span.start, end: start }) and ends_at(parts, start)
@@ -287,7 +294,9 @@ pub fn divide(flight: Route, alternates: [Alternate], limits: Limits) -> List<Pa
         }
       } by {
         if next.span.has(moment) {
-          nearest_usable_is_right(next, candidates.usable, leg, alternates, limits, moment)
+          nearest_usable_is_right(
+            next, candidates.usable.candidates, leg, alternates, limits, moment,
+          )
         }
       }
 
