@@ -3,6 +3,7 @@ import json { Json }
 import ./diversion { Airport, Diversion, Limits }
 import ./parts { Part, Status }
 import ./route { Route, RoutePoint }
+import ./schedule { Schedule }
 import ./spans { Span }
 
 // An airport's index in the plan, and its name as it's given there.
@@ -35,7 +36,7 @@ internal fn Stretch.part(self) -> Part {
   }
 }
 
-data Briefer { flight: read Route, airports: [Airport], limits: Limits }
+data Briefer { flight: read Route, airports: [Airport], schedules: List<Schedule>, limits: Limits }
 
 // Returns the diversions to an airport from each leg that's flown during the span.
 fn Briefer.diversions(self, airport: Int, span: Span) -> List<Diversion> {
@@ -62,7 +63,7 @@ fn Briefer.window(self, part: Part) -> Window? {
 
 fn Briefer.is_usable_at(self, airport: Int, moment: Moment) -> Bool {
   @diversions(airport, Span { start: moment, end: moment + 1us })
-    .any(each => each.is_usable_at(moment, @airports[airport].closures))
+    .any(each => each.is_usable_at(moment, @schedules[airport]))
 }
 
 fn Briefer.is_equal_time_point(self, before: Part, after: Part) -> Bool {
@@ -80,7 +81,8 @@ pub fn describe(
 ) -> List<Stretch> {
   claim result.map(stretch => stretch.part()) == parts
 
-  briefer = Briefer { flight, airports, limits }
+  schedules = airports.map(airport => Schedule(airport.closures))
+  briefer = Briefer { flight, airports, schedules, limits }
   var stretches = List<Stretch>()
   for at, part in parts {
     invariant stretches.map(stretch => stretch.part()) == parts[..at]

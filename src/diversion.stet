@@ -9,6 +9,7 @@
 import json { Json }
 import math { pi }
 import ./route { Leg }
+import ./schedule { Schedule }
 import ./spans { Span, changes_at_most_once, covers }
 import ./sphere { Cap, Point, Position }
 
@@ -243,13 +244,12 @@ fn Diversion.usable_spans(self, closures: [Closure]) -> List<Span> {
   @open_spans(in_reach, closures)
 }
 
-pub fn Diversion.is_usable_at(self, moment: Moment, closures: [Closure]) -> Bool {
-  claim result == @is_usable(moment, closures)
+pub fn Diversion.is_usable_at(self, moment: Moment, schedule: Schedule) -> Bool {
+  claim result == @is_usable(moment, schedule.closures)
 
   arrival = @arrival(moment)
-  (earliest, latest) = (arrival - @limits.margin(), arrival + @limits.margin())
   @is_in_reach(moment)
-    and not closures.any(closure => closure.from <= latest and earliest < closure.until)
+    and not schedule.is_closed_within(arrival - @limits.margin(), arrival + @limits.margin())
 }
 
 // Returns the distances from some moments of the span on this leg, among which is the greatest.
