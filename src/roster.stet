@@ -33,16 +33,26 @@ pub type Roster {
   }
 
 pub fn Roster.new(take candidates: List<Candidate>) -> Roster {
+  claim identical(result.candidates, old candidates)
+
   unknown = Span { start: end_of_time, end: end_of_time }
   Roster { quiet: List.filled(candidates.size.ceil_div(batch_size), unknown), candidates }
 }
 
 // Returns the batch after the run that begins at this one.
-fn end_of_run(batch: Size) -> Int { batch + (1 << (batch + 1).trailing_zeros()) }
+fn end_of_run(batch: Size) -> Int {
+  claim result > batch
+
+  batch + (1 << (batch + 1).trailing_zeros())
+}
 
 // Returns the next position to look at, from this one on, or none if there's no more to see. Those
 // that it skips are absent all through the span, and the one that it returns may be too.
 pub inline fn Roster.next(edit self, from: Size, span: Span) -> Size? {
+  claim identical(@candidates, old @candidates)
+  claim if result is some(next) { from <= next < @candidates.size }
+  claim are_absent(@candidates, from, result else @candidates.size, span)
+
   if from >= @candidates.size { return none }
   if from % batch_size != 0 { return from }
   :found(batch) = @search(from / batch_size, @quiet.size, span) else return none
@@ -51,6 +61,12 @@ pub inline fn Roster.next(edit self, from: Size, span: Span) -> Size? {
 
 // Returns the part of the span before anybody is present.
 pub fn Roster.quiet_start_of(edit self, span: Span) -> Span {
+  claim identical(@candidates, old @candidates)
+  claim result.start == span.start and are_absent(@candidates, 0, @candidates.size, result)
+  claim if not span.is_empty() and every each in @candidates { not each.span.has(span.start) } {
+    span.start < result.end <= span.end
+  }
+
   match @search(0, @quiet.size, Span { start: span.start, end: span.start + 1us }) {
     :found(_) => Span { start: span.start, end: span.start }
     :quiet_until(until) => Span { start: span.start, end: min(until, span.end) }
@@ -61,8 +77,27 @@ type Search = found(Size) | quiet_until(Moment)
 
 // Searches the runs that begin between two batches, for the first batch with somebody present.
 fn Roster.search(edit self, from: Size, to: Int, span: Span) -> Search {
+  claim identical(@candidates, old @candidates)
+  claim match result {
+    :found(batch) => from <= batch < @quiet.size
+      and are_absent(@candidates, from * batch_size, batch * batch_size, span)
+      and not are_absent(@candidates, 0, @candidates.size, span)
+    :quiet_until(until) => (span.is_empty() or span.end <= until)
+      and are_absent(@candidates, from * batch_size, to * batch_size, Span {
+        start: span.start,
+        end: until,
+      })
+  }
+
   var batch = from, until = end_of_time
   while batch < min(to, @quiet.size) {
+    invariant from <= batch and identical(@candidates, old @candidates)
+    invariant span.is_empty() or span.end <= until
+    invariant are_absent(@candidates, from * batch_size, batch * batch_size, Span {
+      start: span.start,
+      end: until,
+    })
+
     if @quiet[batch].overlap(span) != span {
       members = @candidates[batch * batch_size..].first_items(batch_size)
       if members.any(each => not each.span.overlap(span).is_empty()) { return :found(batch) }
@@ -81,6 +116,14 @@ fn Roster.search(edit self, from: Size, to: Int, span: Span) -> Search {
 
 // Returns the first start of any candidate that's present at some time from this moment on.
 fn first_due(candidates: [Candidate], moment: Moment) -> Moment {
+  claim every each in candidates {
+    each.span.overlap(Span { start: moment, end: result }).is_empty()
+  }
+
+  claim result == end_of_time or any each in candidates {
+    each.span.start == result and max(result, moment) < each.span.end
+  }
+
   var first = end_of_time
   for each in candidates {
     if max(each.span.start, moment) < each.span.end { first = min(first, each.span.start) }

@@ -27,7 +27,11 @@ pub fn Schedule.new(closures: [Closure]) -> Schedule {
 
   var sorted = copy closures, outermost = List<Closure>()
   sorted.sort_by_int(closure => closure.from.micros())
-  for closure in sorted {
+  for at, closure in sorted {
+    invariant every done in sorted[..at] { is_inside_any(done, outermost) }
+    invariant every kept in outermost { sorted[..at].has(kept) }
+    invariant are_in_order(outermost)
+
     if outermost.last() is some(last) and closure.until <= last.until { continue }
     outermost.push(closure)
   }
