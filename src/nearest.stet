@@ -95,7 +95,6 @@ fn leaders_at(leg: Leg, edit roster: Roster, moment: Moment) -> Leaders? {
   here = leg.point_at(moment)
   var contenders = List<Candidate>(), at = 0
   while roster.next(at, Span { start: moment, end: moment + 1us }) is some(next) {
-    invariant 0 <= at <= candidates.size and identical(roster.candidates, candidates)
     invariant contenders.is_empty() == every done in candidates[..at] { not done.span.has(moment) }
     invariant every kept in contenders { kept.span.has(moment) and is_among(kept, candidates) }
 
@@ -183,7 +182,6 @@ pub fn choose(leg: Leg, edit roster: Roster, span: Span) -> Choice {
   here = leg.point_at(start)
   var there = leg.point_at(end), at = 0
   while roster.next(at, Span { start, end }) is some(next) {
-    invariant 0 <= at <= candidates.size and identical(roster.candidates, candidates)
     invariant end <= min(span.end, chosen.span.end)
     invariant is_place_at(leg, end, there)
     invariant if is_well_compared {

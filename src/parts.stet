@@ -277,6 +277,8 @@ pub fn divide(flight: Route, alternates: [Alternate], limits: Limits) -> List<Pa
   var parts = List<Part>(), start = flight.span.start
   for at, leg in flight.legs {
     invariant every done in flight.legs[..at] { search_is_exact(done, alternates, limits) }
+
+    // The parts so far fill the legs before this one, and are right.
     invariant start == if at == 0 { flight.span.start } else { flight.legs[at - 1].span.end }
     invariant fill(parts, Span { start: flight.span.start, end: start }) and ends_at(parts, start)
     invariant are_right(parts, flight, alternates, limits)

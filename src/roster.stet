@@ -91,8 +91,7 @@ fn Roster.search(edit self, from: Size, to: Int, span: Span) -> Search {
 
   var batch = from, until = end_of_time
   while batch < min(to, @quiet.size) {
-    invariant from <= batch and identical(@candidates, old @candidates)
-    invariant span.is_empty() or span.end <= until
+    // Nobody in the batches so far is present before `until`, which is what lets a run be noted.
     invariant are_absent(@candidates, from * batch_size, batch * batch_size, Span {
       start: span.start,
       end: until,

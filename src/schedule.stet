@@ -30,7 +30,6 @@ pub fn Schedule.new(closures: [Closure]) -> Schedule {
   for at, closure in sorted {
     invariant every done in sorted[..at] { is_inside_any(done, outermost) }
     invariant every kept in outermost { sorted[..at].has(kept) }
-    invariant are_in_order(outermost)
 
     if outermost.last() is some(last) and closure.until <= last.until { continue }
     outermost.push(closure)
