@@ -32,8 +32,10 @@ the edge"). There, rules 1, 2, 4, 6 and 11 hold only give or take that distance.
     refuses is never answered that way. Reading never panics.
 
 ## Other rules
-- The instant of the last waypoint needs no airport. So a destination that closes at exactly that
-  time may make no gap.
+- The instant of the last waypoint needs no airport, with or without a margin. So a destination that
+  closes at exactly that time, or exactly the margin after it, may make no gap.
+- A stretch is listed however short, and a tie goes to the first airport in the plan, even for one
+  microsecond.
 - A margin is written as a plain integer, so `30.0` and `3e1` are refused.
 - A diverted aircraft doesn't slow down or hold for a reopening. It flies straight there at the
   diversion speed, from the moment that it diverts.

@@ -36,7 +36,9 @@ A plan is JSON, as in [examples/pacific.json](examples/pacific.json):
 | `airports` | Each has a `name`, a `position`, and optionally `closures`, each with `from` and `until`. |
 
 A position has `lat` (-90 to 90) and `lon` (-180 to 180), in degrees north and east. A time is
-RFC 3339, with its zone.
+RFC 3339, with its zone. **A mistyped time is answered as given, and can hide a gap.** A leg's speed
+isn't checked for being believable, since a zone that's wrong by an hour gives one that an airliner
+could have.
 
 With a **margin**, an airport counts as open only if it's open at every moment from that many minutes
 before the arrival to that many after it, both included. That goes for every closure, even one that's
@@ -209,6 +211,9 @@ are in reach, and less if few are. Contrived plans of that size have taken longe
 with over 10,000 stretches, as when the legs average 5,400 nm, and 15 with every airport within 10
 meters of all the others.
 
+A briefing's time grows about as the number of closures does. With 100,000 of them, and 200,001
+stretches, it takes about 3 seconds.
+
 ## What's proved, and what's only tested
 
 The proofs are about the library. They take each position, distance and arrival time as the program
@@ -278,7 +283,9 @@ Only tested:
   set a margin, handle a repeated airport, and get a briefing.
 - Which plans are read, and that the library and the command agree: on the example with each field
   misspelled, null or repeated, and with random bytes lost or changed.
+- That a window's line names the margin that's in it, for random margins.
 - Printing gaps, briefings and refusals, the exit codes, and which waypoint a refusal names.
+- That a briefing's time grows about as its closures do, on random plans of up to four airports.
 - That nothing else panics, on plans whose numbers and times go to the ends of their ranges.
 
 Checked at run time: the ranges of coordinates, limits and the margin, and that a closure ends after it

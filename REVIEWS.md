@@ -1,5 +1,7 @@
 # Reviews
 
+The owner has answered all the questions below. README.md and NOTES.md say what holds now.
+
 ## 2027-01-07, of 4cf7f95: no bug found
 
 ### What I tried
