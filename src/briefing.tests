@@ -145,6 +145,23 @@ test "the longest diversion may be from the middle of a leg" {
   expect rows(crossing, [airport(0.0, 0.0)]) == ["out_of_reach 0 00:00:00.000 10807.297 1621.095"]
 }
 
+test "one gap may have two reasons, each with its own stretch" {
+  airports = [airport(0.0, 170.0, [closed(75m, 10h)])]
+  expect rows(crossing, airports)[1..]
+    == ["closed 0 00:29:59.271 900.000 135.000", "out_of_reach 0 01:29:56.354 1200.811 180.122"]
+  [gap] = checked_briefing(Plan { limits: usual, waypoints: crossing, airports }).gaps
+    else panic("expected one gap")
+  expect clock(gap.start.time, takeoff) == "00:29:59.271" and gap.end.time == takeoff + 2h
+}
+
+test "a nearer airport that reopens during a hold takes over, with no equal-time point" {
+  hold = [waypoint(0h, 0.0, 170.0), waypoint(2h, 0.0, 170.0)]
+  expect rows(hold, [airport(0.0, 170.0, [closed(0h, 90m)]), airport(0.0, 175.0)]) == [
+    "covered 1 00:00:00.000 300.203 45.030 00:45:01.824 02:15:01.824",
+    "covered 0 01:30:00.000 0.000 0.000 01:30:00.000 02:00:00.000",
+  ]
+}
+
 test "with no airports, the flight is one stretch with no figures" {
   expect rows(crossing, []) == ["out_of_reach 00:00:00.000"]
   expect checked_briefing(Plan { limits: usual, waypoints: crossing, airports: [] }).longest_covered

@@ -2,7 +2,8 @@
 import json
 import random
 import server/scenarios { CommandResult, run_command, start_command }
-import ./coverage { Airport, Briefing, Closure, Gap, Latitude, Longitude, Plan, Position }
+import ./coverage { Airport, Briefing, Closure, Gap, Latitude, Limits, Longitude, Plan, Position }
+import ./fixtures { airport, closed, waypoint }
 
 // East along the equator and over the antimeridian. The airport is 12 minutes away for each degree
 // flown, so its closure blocks the diversions from 30 minutes to 50, which is from 5 degrees to 8⅓.
@@ -326,6 +327,7 @@ test "a margin that isn't a whole number from 0 to 1440 is refused" with scenari
     ("1441", "must be a whole number from 0 to 1440"),
     ("7.5", "must be a whole number"),
     ("30.0", "must be a whole number, without a point"),
+    ("3e1", "can't have an exponent"),
     (`"30"`, "must be a whole number"),
     ("null", "is null"),
   )
@@ -472,6 +474,93 @@ test "a stretch that's closed only within the margin says so" with scenarios {
     result = run_command("--briefing --json", input: input)
     expect result.exit_code == 1
     expect json.parse(result.stdout).at("stretches").item(0).at("status").text() == "closed"
+  })
+}
+
+test "a time means the same in any zone" with scenarios {
+  input = pacific.replace("10:00:00Z", "19:00:00+09:00").replace("16:40:00Z", "06:40:00-10:00")
+  expect input.count("Z") == pacific.count("Z") - 2
+  with_tool(() => {
+    expect run_command("--briefing", input: input)
+      == CommandResult { exit_code: 1, stdout: pacific_briefing }
+  })
+}
+
+test "a mistyped zone is answered as given" with scenarios {
+  input = pacific.replace("13:00:00Z", "13:00:00+02:00").replace("16:40:00Z", "16:40:00+05:00")
+  with_tool(() => {
+    result = run_command("--json", input: input)
+    [gap] = json.parse(result.stdout).at("gaps").decode<List<Gap>>() else panic("expected one gap")
+    expect result.exit_code == 1 and gap.length_nm().to_fixed(3) == "276.897"
+    expect [gap.start, gap.end].map(end => "{(end.time + 500us).round_down(1ms)}")
+      == ["2027-01-06T10:36:42.675Z", "2027-01-06T10:48:00.358Z"]
+  })
+}
+
+test "a date that doesn't exist is refused, and so is a plan that's given twice" with scenarios {
+  (input, message) = each(
+    (
+      pacific.replace("01-06T16:40", "02-30T16:40"),
+      `"waypoints[2].time": must be a date and time, such as 2026-01-02T03:04:05Z`,
+    ),
+    (pacific + pacific, "must be JSON, but has a syntax error at line 19, column 1"),
+  )
+  with_tool(() => {
+    expect run_command("", input: input)
+      == CommandResult { exit_code: 2, stderr: "diversion: {message}\n" }
+  })
+}
+
+test "the help names every option, and an option can't be abbreviated" with scenarios {
+  with_tool(() => {
+    help = run_command("--help")
+    expect help.exit_code == 0
+    expect ["PLAN", "--json", "--briefing"].all(word => help.stdout.contains(word))
+    result = run_command("--brief", input: pacific)
+    expect result.exit_code == 2 and result.stdout == ""
+  })
+}
+
+test "each stretch of a gap gives its own reason" with scenarios {
+  input = json.encode(Plan {
+    limits: coverage.read_plan(pacific).limits,
+    waypoints: [waypoint(0h, 0.0, 170.0), waypoint(2h, 0.0, -170.0)],
+    airports: [Airport { ..airport(0.0, 170.0, [closed(75m, 10h)]), name: "A" }],
+  })
+
+  with_tool(() => {
+    output = run_command("--briefing", input: input).stdout
+    expect output.contains("Stretch 2: closed on arrival, in Gap 1; the nearest is airports[0], A")
+    expect output.contains("Stretch 3: out of reach, in Gap 1; the nearest is airports[0], A")
+  })
+}
+
+test "minutes that are too many for a number are shown as Infinity" with scenarios {
+  input = json.encode(Plan {
+    limits: Limits { ..coverage.read_plan(pacific).limits, speed_knots: 5e-324 },
+    waypoints: [waypoint(0h, 0.0, 170.0), waypoint(2h, 0.0, -170.0)],
+    airports: [airport(0.0, 0.0)],
+  })
+
+  with_tool(() => {
+    result = run_command("--briefing", input: input)
+    expect result.exit_code == 1 and result.stdout.count("Stretch") == 1
+    expect result.stdout.ends_with("  longest diversion: 10807.297 nm, Infinity minutes\n")
+    expect run_command("--briefing --json", input: input).stdout.contains(`"minutes": "Infinity"`)
+  })
+}
+
+test "a window stops at the last time there is" with scenarios {
+  input = json.encode(Plan {
+    limits: Limits { speed_knots: 1e-9, max_distance_nm: 900.0, max_minutes: 1e18 },
+    waypoints: [waypoint(0h, 0.0, 170.0), waypoint(1h, 0.0, 170.0)],
+    airports: [airport(0.0, 171.0)],
+  })
+
+  with_tool(() => {
+    result = run_command("--briefing", input: input)
+    [line] = result.stdout.lines().filter(each => each.contains("window")) else panic("not one")
+    expect result.exit_code == 0 and line.count(" +020237-") == 2
   })
 }
 
