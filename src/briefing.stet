@@ -1,6 +1,8 @@
 // What a dispatcher is told about each part of a flight.
 import json { Json }
-import ./diversion { Airport, Diversion, Limits }
+import ./airports { Airport }
+import ./diversion { Diversion }
+import ./limits { Limits }
 import ./parts { Part, Status }
 import ./route { Route, RoutePoint }
 import ./schedule { Schedule }

@@ -4,8 +4,10 @@
 pub module
 
 import json { Json }
+import ./airports
 import ./briefing
 import ./diversion { Alternate, can_divert, geometry_holds }
+import ./limits
 import ./nearest
 import ./parts { Part }
 import ./repeats
@@ -19,11 +21,11 @@ pub type Position = sphere.Position
 pub type Waypoint = route.Waypoint
 pub type RoutePoint = route.RoutePoint
 pub type RouteError = route.RouteError
-pub type Airport = diversion.Airport
-pub type Closure = diversion.Closure
-pub type Positive = diversion.Positive
-pub type MarginMinutes = diversion.MarginMinutes
-pub type Limits = diversion.Limits
+pub type Airport = airports.Airport
+pub type Closure = airports.Closure
+pub type Positive = limits.Positive
+pub type MarginMinutes = limits.MarginMinutes
+pub type Limits = limits.Limits
 pub type RepeatedAirport = repeats.RepeatedAirport
 pub type RepeatKind = repeats.RepeatKind
 pub type Stretch = briefing.Stretch
@@ -107,7 +109,7 @@ fn Plan.alternates(self) -> List<Alternate> {
       and result[at].closures == airport.closures
   }
 
-  @airports.map(airport => airport.as_alternate())
+  @airports.map(airport => Alternate(airport))
 }
 
 // Says that the cuts and the skipping are right on every leg.

@@ -6,49 +6,19 @@
 // the two turn have formulas, and the leg is cut there. Within each piece a limit, or either end of
 // a closure, is crossed at most once, so halving finds every crossing, however close together they
 // are.
-import json { Json }
 import math { pi }
+import ./airports { Airport, Closure }
+import ./limits { Limits }
 import ./route { Leg }
 import ./schedule { Schedule }
 import ./spans { Span, changes_at_most_once, covers }
-import ./sphere { Cap, Point, Position }
-
-pub type Positive = F64 where it > 0.0 and it.is_finite(), "must be a finite number above 0"
-
-pub type MarginMinutes = Int where 0 <= it <= 1440, "must be a whole number from 0 to 1440"
-
-pub data Limits {
-  speed_knots: Positive,  // The ground speed of a diversion.
-  max_distance_nm: Positive,
-  max_minutes: Positive,
-  margin_minutes: MarginMinutes = 0,  // An airport has to be open this long either side of arrival.
-}
-
-pub Limits is Json { omits_defaults = true }
-
-internal fn Limits.margin(self) -> Duration { @margin_minutes * 1m }
-
-// Being exactly at a limit counts as within it. This micrometer keeps rounding, which is some
-// nanometers, from deciding otherwise.
-const tolerance_nm = 1e-6 / 1852.0
-
-// The farthest that an airport can be and meet both limits.
-fn Limits.reach_nm(self) -> F64 {
-  min(@max_distance_nm + tolerance_nm, @speed_knots * (@max_minutes / 60.0) + tolerance_nm)
-}
-
-// The airport is closed at `from` and later, but before `until`.
-pub data Closure is Json { from: Moment, until: Moment }
-  where from < until, "a closure has to end after it begins"
-
-// The closures may overlap, and be in any order.
-pub data Airport is Json { name: Text, position: Position, closures: List<Closure> = [] }
+import ./sphere { Cap, Point }
 
 // An airport, with its vector worked out once for all the legs.
 pub data Alternate { point: Point, closures: List<Closure> }
 
-internal fn Airport.as_alternate(self) -> Alternate {
-  Alternate { point: @position.point(), closures: @closures }
+pub fn Alternate.new(airport: Airport) -> Alternate {
+  Alternate { point: airport.position.point(), closures: airport.closures }
 }
 
 // The diversions from every point of one leg to one airport.
@@ -365,11 +335,6 @@ pub proof fn closures_never_help(
   }
 
   claim if can_divert(leg, after, limits, moment) { can_divert(leg, before, limits, moment) }
-}
-
-pub spec fn Limits.only_widens_margin_of(self, before: Limits) -> Bool {
-  @margin_minutes >= before.margin_minutes
-    and identical(self, Limits { ..before, margin_minutes: @margin_minutes })
 }
 
 pub proof fn larger_margin_never_helps(

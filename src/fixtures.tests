@@ -1,7 +1,8 @@
 // Short ways to write the parts of a plan, for the other tests.
 import random
+import ./airports { Airport, Closure }
 import ./coverage { Briefing, Gap, Plan }
-import ./diversion { Airport, Closure, Limits, Positive }
+import ./limits { Limits, Positive }
 import ./route { Waypoint }
 import ./spans { Span }
 import ./sphere { Latitude, Longitude, Position }

@@ -1,7 +1,8 @@
 // Divides a flight into parts, in each of which the status and the airport stay the same.
 import json { Json }
 import random
-import ./diversion { Alternate, Diversion, Limits, search_is_exact }
+import ./diversion { Alternate, Diversion, search_is_exact }
+import ./limits { Limits }
 import ./nearest { compares_well, is_nearer }
 import ./roster { Candidate, Roster }
 import ./route { Leg, Route }

@@ -1,6 +1,6 @@
 // When two entries in a plan are the same airport. Each would cover for the other's closures, and
 // so hide gaps.
-import ./diversion { Airport }
+import ./airports { Airport }
 
 pub type RepeatKind = same_name | same_position | same_name_and_position
 

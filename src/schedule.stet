@@ -1,5 +1,5 @@
 // An airport's closures, arranged so that asking about one arrival doesn't look at them all.
-import ./diversion { Closure }
+import ./airports { Closure }
 
 pub type Schedule {
   pub readonly closures: [Closure],
