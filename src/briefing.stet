@@ -1,6 +1,6 @@
 // What a dispatcher is told about each part of a flight.
 import json { Json }
-import ./airports { Airport }
+import ./airports { Airport, Alternate }
 import ./diversion { Diversion }
 import ./limits { Limits }
 import ./parts { Part, Status }
@@ -38,11 +38,11 @@ internal fn Stretch.part(self) -> Part {
   }
 }
 
-data Briefer { flight: read Route, airports: [Airport], schedules: List<Schedule>, limits: Limits }
+data Briefer { flight: read Route, schedules: List<Schedule>, limits: Limits }
 
 // Returns the diversions to an airport from each leg that's flown during the span.
 fn Briefer.diversions(self, airport: Int, span: Span) -> List<Diversion> {
-  to = @airports[airport].position.point()
+  to = @schedules[airport].alternate
   @flight.legs_during(span).map(leg => Diversion { leg, to, limits: @limits })
 }
 
@@ -64,8 +64,8 @@ fn Briefer.window(self, part: Part) -> Window? {
 }
 
 fn Briefer.is_usable_at(self, airport: Int, moment: Moment) -> Bool {
-  @diversions(airport, Span { start: moment, end: moment + 1us })
-    .any(each => each.is_usable_at(moment, @schedules[airport]))
+  @flight.legs_during(Span { start: moment, end: moment + 1us })
+    .any(leg => @schedules[airport].is_usable_at(leg, @limits, moment))
 }
 
 fn Briefer.is_equal_time_point(self, before: Part, after: Part) -> Bool {
@@ -75,16 +75,17 @@ fn Briefer.is_equal_time_point(self, before: Part, after: Part) -> Bool {
   @is_usable_at(left, change) and @is_usable_at(taken, change - 1us)
 }
 
+// The airports are only for their names, and `alternates` has the same ones in the same order.
 pub fn describe(
   flight: Route,
   airports: [Airport],
+  alternates: [Alternate],
   limits: Limits,
   parts: [Part],
 ) -> List<Stretch> {
   claim result.map(stretch => stretch.part()) == parts
 
-  schedules = airports.map(airport => Schedule(airport.closures))
-  briefer = Briefer { flight, airports, schedules, limits }
+  briefer = Briefer { flight, schedules: alternates.map(each => Schedule(each)), limits }
   var stretches = List<Stretch>()
   for at, part in parts {
     invariant stretches.map(stretch => stretch.part()) == parts[..at]

@@ -4,9 +4,9 @@
 pub module
 
 import json { Json }
-import ./airports
+import ./airports { Alternate }
 import ./briefing
-import ./diversion { Alternate, can_divert, geometry_holds }
+import ./diversion { Diversion, can_divert, geometry_holds, is_found_usable }
 import ./limits
 import ./nearest
 import ./parts { Part }
@@ -63,7 +63,7 @@ spec fn is_found_covered(
   moment: Moment,
 ) -> Bool {
   any leg in legs {
-    leg.span.has(moment) and any each in alternates { each.is_found_usable(leg, limits, moment) }
+    leg.span.has(moment) and any each in alternates { is_found_usable(each, leg, limits, moment) }
   }
 }
 
@@ -249,8 +249,9 @@ pub fn brief(plan: Plan) -> Briefing fails RouteError | RepeatedAirport {
   }
 
   flight = plan.checked_route()
-  divided = parts.divide(flight, plan.alternates(), plan.limits)
-  stretches = briefing.describe(flight, plan.airports, plan.limits, divided)
+  alternates = plan.alternates()
+  divided = parts.divide(flight, alternates, plan.limits)
+  stretches = briefing.describe(flight, plan.airports, alternates, plan.limits, divided)
 
   // Calling `find_gaps` would search every leg again, which is most of the work.
   Briefing {
@@ -297,9 +298,9 @@ spec fn is_nearest_usable(
 ) -> Bool {
   airport is some(index)
     and alternates.get(index) is some(chosen)
-    and chosen.is_usable(leg, limits, moment)
+    and Diversion { leg, to: chosen, limits }.is_usable(moment)
     and (not parts.comparisons_hold(leg, alternates) or every other in alternates {
-      not (other.is_usable(leg, limits, moment)
+      not (Diversion { leg, to: other, limits }.is_usable(moment)
         and nearest.is_nearer(leg, other.point, chosen.point, moment))
     })
 }

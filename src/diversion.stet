@@ -7,26 +7,18 @@
 // a closure, is crossed at most once, so halving finds every crossing, however close together they
 // are.
 import math { pi }
-import ./airports { Airport, Closure }
+import ./airports { Alternate, Closure }
 import ./limits { Limits }
 import ./route { Leg }
-import ./schedule { Schedule }
 import ./spans { Span, changes_at_most_once, covers }
-import ./sphere { Cap, Point }
-
-// An airport, with its vector worked out once for all the legs.
-pub data Alternate { point: Point, closures: List<Closure> }
-
-pub fn Alternate.new(airport: Airport) -> Alternate {
-  Alternate { point: airport.position.point(), closures: airport.closures }
-}
+import ./sphere { Cap }
 
 // The diversions from every point of one leg to one airport.
-pub data Diversion { leg: Leg, to: Point, limits: Limits }
+pub data Diversion { leg: Leg, to: read Alternate, limits: Limits }
 
-fn Diversion.distance_nm(self, moment: Moment) -> F64 { @leg.distance_nm(moment, @to) }
+fn Diversion.distance_nm(self, moment: Moment) -> F64 { @leg.distance_nm(moment, @to.point) }
 
-fn Diversion.is_in_reach(self, moment: Moment) -> Bool {
+pub fn Diversion.is_in_reach(self, moment: Moment) -> Bool {
   // Both limits have to be met, and meeting both is enough. This doesn't use `reach_nm` or
   // `tolerance_nm`, so that it holds them to a micrometer.
   spec nm = @distance_nm(moment)
@@ -40,14 +32,14 @@ fn Diversion.is_in_reach(self, moment: Moment) -> Bool {
 
 // When an aircraft that diverts at this moment gets there, to the nearest microsecond. A flight too
 // long for a Duration arrives at the last Moment there is, when every closure is over.
-fn Diversion.arrival(self, moment: Moment) -> Moment {
+pub fn Diversion.arrival(self, moment: Moment) -> Moment {
   seconds = @distance_nm(moment) / @limits.speed_knots * 3600.0
   moment + (Duration.from_float_seconds(seconds) else Duration.from_seconds(Int.max_value()))
 }
 
 // Returns the angles along the leg's great circle at which the distance or the arrival turns.
 fn Diversion.turning_angles(self) -> List<F64> {
-  approach = @leg.arc.approach(@to)
+  approach = @leg.arc.approach(@to.point)
   closest = approach.along
   farthest = closest + pi
 
@@ -77,22 +69,20 @@ fn Diversion.has_not_reopened(self, moment: Moment, closure: Closure) -> Bool {
   @arrival(moment) - @limits.margin() < closure.until
 }
 
-spec fn Diversion.is_open(self, moment: Moment, closures: [Closure]) -> Bool {
+spec fn Diversion.misses(self, moment: Moment, closure: Closure) -> Bool {
   margin = @limits.margin_minutes * 60s
-  every closure in closures {
-    closure.from - @arrival(moment) > margin or @arrival(moment) - closure.until >= margin
-  }
+  closure.from - @arrival(moment) > margin or @arrival(moment) - closure.until >= margin
+}
+
+spec fn Diversion.is_open(self, moment: Moment) -> Bool {
+  every closure in @to.closures { @misses(moment, closure) }
 }
 
 // The rule in the planner's words: no moment within the margin of the arrival is in any closure.
-pub proof fn open_means_all_through_the_margin(
-  diversion: Diversion,
-  moment: Moment,
-  closures: [Closure],
-) {
+pub proof fn open_means_all_through_the_margin(diversion: Diversion, moment: Moment) {
   spec arrival = diversion.arrival(moment)
   spec margin = diversion.limits.margin_minutes * 60s
-  claim diversion.is_open(moment, closures) == every closure in closures {
+  claim diversion.is_open(moment) == every closure in diversion.to.closures {
     every closed: Moment {
       not (closure.from <= closed < closure.until and -margin <= closed - arrival <= margin)
     }
@@ -100,14 +90,14 @@ pub proof fn open_means_all_through_the_margin(
 }
 
 // The spec's rule for one airport, at one moment.
-spec fn Diversion.is_usable(self, moment: Moment, closures: [Closure]) -> Bool {
-  @is_in_reach(moment) and @is_open(moment, closures)
+pub spec fn Diversion.is_usable(self, moment: Moment) -> Bool {
+  @is_in_reach(moment) and @is_open(moment)
 }
 
 // What the cuts are for: within the piece, the limit and each end of a closure's margin are crossed
 // at most once. That rests on trigonometry in floats, so it's tested and not proved.
-spec fn Diversion.crosses_once(self, piece: Span, closures: [Closure]) -> Bool {
-  changes_at_most_once(piece, moment => @is_in_reach(moment)) and every closure in closures {
+spec fn Diversion.crosses_once(self, piece: Span) -> Bool {
+  changes_at_most_once(piece, moment => @is_in_reach(moment)) and every closure in @to.closures {
     changes_at_most_once(piece, moment => @has_closed(moment, closure))
       and changes_at_most_once(piece, moment => @has_not_reopened(moment, closure))
   }
@@ -128,10 +118,10 @@ pub inline fn Diversion.pieces_in_reach(self) -> List<Span> {
 }
 
 // Returns the parts of one piece in reach from which the airport is open all through the margin.
-fn Diversion.open_in(self, in_reach: Span, closures: [Closure]) -> List<Span> {
-  claim if @crosses_once(in_reach, closures) {
+fn Diversion.open_in(self, in_reach: Span) -> List<Span> {
+  claim if @crosses_once(in_reach) {
     every moment: Moment {
-      covers(result, moment) == (in_reach.has(moment) and @is_open(moment, closures))
+      covers(result, moment) == (in_reach.has(moment) and @is_open(moment))
     }
   }
 
@@ -142,11 +132,11 @@ fn Diversion.open_in(self, in_reach: Span, closures: [Closure]) -> List<Span> {
   earliest = min(first, last) - @limits.margin()
   latest = max(first, last) + @limits.margin()
   var blocked = List<Span>()
-  for at, closure in closures {
-    invariant if @crosses_once(in_reach, closures) {
+  for at, closure in @to.closures {
+    invariant if @crosses_once(in_reach) {
       every moment: Moment {
         if in_reach.has(moment) {
-          covers(blocked, moment) == not @is_open(moment, closures[..at])
+          covers(blocked, moment) == any done in @to.closures[..at] { not @misses(moment, done) }
         }
       }
     }
@@ -160,66 +150,54 @@ fn Diversion.open_in(self, in_reach: Span, closures: [Closure]) -> List<Span> {
   in_reach.without(blocked)
 }
 
-pub inline fn Diversion.open_spans(
-  self,
-  pieces_in_reach: [Span],
-  closures: [Closure],
-) -> List<Span> {
-  claim if every piece in pieces_in_reach { @crosses_once(piece, closures) } {
+pub inline fn Diversion.open_spans(self, pieces_in_reach: [Span]) -> List<Span> {
+  claim if every piece in pieces_in_reach { @crosses_once(piece) } {
     every moment: Moment {
-      covers(result, moment) == (covers(pieces_in_reach, moment) and @is_open(moment, closures))
+      covers(result, moment) == (covers(pieces_in_reach, moment) and @is_open(moment))
     }
   }
 
-  pieces_in_reach.flat_map(piece => @open_in(piece, closures))
+  pieces_in_reach.flat_map(piece => @open_in(piece))
 }
 
-spec fn Diversion.is_well_cut(self, closures: [Closure]) -> Bool {
-  every piece in @pieces() { @crosses_once(piece, closures) }
+spec fn Diversion.is_well_cut(self) -> Bool {
+  every piece in @pieces() { @crosses_once(piece) }
 }
 
-proof fn reach_is_exact(diversion: Diversion, piece: Span, closures: [Closure]) {
-  require diversion.crosses_once(piece, closures)
+proof fn reach_is_exact(diversion: Diversion, piece: Span) {
+  require diversion.crosses_once(piece)
 
   spec part = diversion.reach_in(piece)
-  claim diversion.crosses_once(part, closures)
+  claim diversion.crosses_once(part)
   claim every moment: Moment {
     part.has(moment) == (piece.has(moment) and diversion.is_in_reach(moment))
   }
 }
 
-fn Diversion.usable_spans(self, closures: [Closure]) -> List<Span> {
-  claim if @is_well_cut(closures) {
+fn Diversion.usable_spans(self) -> List<Span> {
+  claim if @is_well_cut() {
     every moment: Moment {
-      covers(result, moment) == (@leg.span.has(moment) and @is_usable(moment, closures))
+      covers(result, moment) == (@leg.span.has(moment) and @is_usable(moment))
     }
   }
 
   in_reach = @pieces_in_reach()
   spec pieces = @pieces()
-  prove if @is_well_cut(closures) {
-    (every part in in_reach { @crosses_once(part, closures) }) and every moment: Moment {
+  prove if @is_well_cut() {
+    (every part in in_reach { @crosses_once(part) }) and every moment: Moment {
       covers(in_reach, moment) == (@leg.span.has(moment) and @is_in_reach(moment))
     }
   } by {
     prove every at, piece in pieces {
-      @crosses_once(in_reach[at], closures) and every moment: Moment {
+      @crosses_once(in_reach[at]) and every moment: Moment {
         in_reach[at].has(moment) == (piece.has(moment) and @is_in_reach(moment))
       }
     } by {
-      reach_is_exact(self, piece, closures)
+      reach_is_exact(self, piece)
     }
   }
 
-  @open_spans(in_reach, closures)
-}
-
-pub fn Diversion.is_usable_at(self, moment: Moment, schedule: Schedule) -> Bool {
-  claim result == @is_usable(moment, schedule.closures)
-
-  arrival = @arrival(moment)
-  @is_in_reach(moment)
-    and not schedule.is_closed_within(arrival - @limits.margin(), arrival + @limits.margin())
+  @open_spans(in_reach)
 }
 
 // Returns the distances from some moments of the span on this leg, among which is the greatest.
@@ -242,18 +220,17 @@ pub fn nearby(leg: Leg, limits: Limits) -> Cap {
 
 // Says that the aircraft is on this leg, and that some airport is usable.
 pub spec fn can_divert(leg: Leg, alternates: [Alternate], limits: Limits, moment: Moment) -> Bool {
-  leg.span.has(moment) and any alternate in alternates {
-    Diversion { leg, to: alternate.point, limits }.is_usable(moment, alternate.closures)
-  }
+  leg.span.has(moment)
+    and any alternate in alternates { Diversion { leg, to: alternate, limits }.is_usable(moment) }
 }
 
 // All that the proofs take on trust from the trigonometry: the leg is cut in the right places for
 // each airport that's nearby, and the others are never in reach.
 pub spec fn geometry_holds(leg: Leg, alternates: [Alternate], limits: Limits) -> Bool {
   every alternate in alternates {
-    diversion = Diversion { leg, to: alternate.point, limits }
+    diversion = Diversion { leg, to: alternate, limits }
     if nearby(leg, limits).has(alternate.point) {
-      diversion.is_well_cut(alternate.closures)
+      diversion.is_well_cut()
     } else {
       every moment: Moment { not (leg.span.has(moment) and diversion.is_in_reach(moment)) }
     }
@@ -262,21 +239,23 @@ pub spec fn geometry_holds(leg: Leg, alternates: [Alternate], limits: Limits) ->
 
 // Says that the search finds the airport usable, whether or not the cuts and the skipping are
 // right.
-pub spec fn Alternate.is_found_usable(self, leg: Leg, limits: Limits, moment: Moment) -> Bool {
+pub spec fn is_found_usable(
+  alternate: Alternate,
+  leg: Leg,
+  limits: Limits,
+  moment: Moment,
+) -> Bool {
   opaque
-  nearby(leg, limits).has(@point)
-    and covers(Diversion { leg, to: @point, limits }.usable_spans(@closures), moment)
+  nearby(leg, limits).has(alternate.point)
+    and covers(Diversion { leg, to: alternate, limits }.usable_spans(), moment)
 }
 
-pub spec fn Alternate.is_usable(self, leg: Leg, limits: Limits, moment: Moment) -> Bool {
-  Diversion { leg, to: @point, limits }.is_usable(moment, @closures)
-}
-
-pub spec fn Alternate.is_found_exactly(self, leg: Leg, limits: Limits) -> Bool {
+pub spec fn is_found_exactly(alternate: Alternate, leg: Leg, limits: Limits) -> Bool {
   opaque
   every moment: Moment {
     if leg.span.has(moment) {
-      @is_found_usable(leg, limits, moment) == @is_usable(leg, limits, moment)
+      is_found_usable(alternate, leg, limits, moment)
+        == Diversion { leg, to: alternate, limits }.is_usable(moment)
     }
   }
 }
@@ -284,13 +263,13 @@ pub spec fn Alternate.is_found_exactly(self, leg: Leg, limits: Limits) -> Bool {
 // Says that the search finds just what's usable, if the cuts and the skipping are right.
 pub spec fn search_is_exact(leg: Leg, alternates: [Alternate], limits: Limits) -> Bool {
   not geometry_holds(leg, alternates, limits)
-    or every each in alternates { each.is_found_exactly(leg, limits) }
+    or every each in alternates { is_found_exactly(each, leg, limits) }
 }
 
 // Returns when each airport is usable during the leg. The spans overlap, and are in no order.
 pub fn usable_spans(leg: Leg, alternates: [Alternate], limits: Limits) -> List<Span> {
   claim every moment: Moment {
-    covers(result, moment) == any each in alternates { each.is_found_usable(leg, limits, moment) }
+    covers(result, moment) == any each in alternates { is_found_usable(each, leg, limits, moment) }
   }
 
   claim if geometry_holds(leg, alternates, limits) {
@@ -304,7 +283,7 @@ pub fn usable_spans(leg: Leg, alternates: [Alternate], limits: Limits) -> List<S
   for at, alternate in alternates {
     invariant every moment: Moment {
       covers(usable, moment)
-        == any each in alternates[..at] { each.is_found_usable(leg, limits, moment) }
+        == any each in alternates[..at] { is_found_usable(each, leg, limits, moment) }
     }
 
     invariant if geometry_holds(leg, alternates, limits) {
@@ -314,7 +293,7 @@ pub fn usable_spans(leg: Leg, alternates: [Alternate], limits: Limits) -> List<S
     }
 
     if not cap.has(alternate.point) { continue }
-    usable += Diversion { leg, to: alternate.point, limits }.usable_spans(alternate.closures)
+    usable += Diversion { leg, to: alternate, limits }.usable_spans()
   }
 
   usable

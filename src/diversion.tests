@@ -10,7 +10,8 @@ test "between two cuts, the distance and the arrival each move only one way" (se
   leg = Route([waypoint(0h, from.lat, from.lon), waypoint(10h, to.lat, to.lon)]).legs[0]
   ratio = each(0.01, 0.3, 0.7, 0.99, 1.0, 1.5)
   limits = Limits { ..reaching(180.0), speed_knots: leg.speed_knots() * ratio }
-  diversion = Diversion { leg, to: anywhere(edit rng).point(), limits }
+  alternate = Alternate { point: anywhere(edit rng).point(), closures: [] }
+  diversion = Diversion { leg, to: alternate, limits }
   for piece in diversion.pieces() {
     moments = moments_in(piece)
     expect moves_one_way(moments.map(at => diversion.distance_nm(at) * 1852.0), 25e-9)

@@ -1,7 +1,8 @@
 // Divides a flight into parts, in each of which the status and the airport stay the same.
 import json { Json }
 import random
-import ./diversion { Alternate, Diversion, search_is_exact }
+import ./airports { Alternate }
+import ./diversion { Diversion, is_found_exactly, is_found_usable, search_is_exact }
 import ./limits { Limits }
 import ./nearest { compares_well, is_nearer }
 import ./roster { Candidate, Roster }
@@ -35,7 +36,7 @@ spec fn are_the_usable(
     and every airport, alternate in alternates {
       every moment: Moment {
         offers(candidates, airport, moment)
-          == (leg.span.has(moment) and alternate.is_found_usable(leg, limits, moment))
+          == (leg.span.has(moment) and is_found_usable(alternate, leg, limits, moment))
       }
     }
 }
@@ -63,7 +64,7 @@ fn Candidates.new(leg: Leg, alternates: [Alternate], limits: Limits) -> Candidat
   var usable = List<Candidate>(), in_reach = List<Candidate>(), all = List<Candidate>()
   for airport, alternate in alternates {
     invariant if diversion.geometry_holds(leg, alternates, limits) {
-      every done in alternates[..airport] { done.is_found_exactly(leg, limits) }
+      every done in alternates[..airport] { is_found_exactly(done, leg, limits) }
     }
 
     invariant are_the_usable(usable, leg, alternates[..airport], limits)
@@ -72,9 +73,9 @@ fn Candidates.new(leg: Leg, alternates: [Alternate], limits: Limits) -> Candidat
     all.push(whole)
     if not cap.has(alternate.point) { continue }
 
-    to_airport = Diversion { leg, to: alternate.point, limits }
+    to_airport = Diversion { leg, to: alternate, limits }
     pieces = to_airport.pieces_in_reach()
-    usable += candidates_in(whole, to_airport.open_spans(pieces, alternate.closures))
+    usable += candidates_in(whole, to_airport.open_spans(pieces))
     in_reach += candidates_in(whole, pieces)
   }
 
@@ -119,14 +120,14 @@ pub spec fn is_right(
 ) -> Bool {
   opaque
   if status != :covered {
-    return every each in alternates { not each.is_found_usable(leg, limits, moment) }
+    return every each in alternates { not is_found_usable(each, leg, limits, moment) }
   }
 
   airport is some(at)
     and 0 <= at < alternates.size
-    and alternates[at].is_found_usable(leg, limits, moment)
+    and is_found_usable(alternates[at], leg, limits, moment)
     and (not comparisons_hold(leg, alternates) or every each in alternates {
-      not (each.is_found_usable(leg, limits, moment)
+      not (is_found_usable(each, leg, limits, moment)
         and is_nearer(leg, each.point, alternates[at].point, moment))
     })
 }
@@ -177,7 +178,7 @@ proof fn nearest_usable_is_right(
 
   prove if comparisons_hold(leg, alternates) { nearest.all_compare_well(leg, usable) }
   prove every at, each in alternates {
-    offers(usable, at, moment) == each.is_found_usable(leg, limits, moment)
+    offers(usable, at, moment) == is_found_usable(each, leg, limits, moment)
   }
 }
 

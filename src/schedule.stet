@@ -1,12 +1,18 @@
-// An airport's closures, arranged so that asking about one arrival doesn't look at them all.
-import ./airports { Closure }
+// An airport, with its closures arranged so that asking about one arrival doesn't look at them all.
+//
+// A briefing asks that at each change of airport. The search for gaps asks about a whole piece of a
+// leg at once, so it goes through the plain list, and doesn't pay for sorting it.
+import ./airports { Alternate, Closure }
+import ./diversion { Diversion }
+import ./limits { Limits }
+import ./route { Leg }
 
 pub type Schedule {
-  pub readonly closures: [Closure],
-  outermost: List<Closure>,  // Enough of them to hold all the rest, in order of both ends.
+  pub readonly alternate: read Alternate,
+  outermost: List<Closure>,  // Enough closures to hold all the rest, in order of both ends.
 }
-  claim every each in @outermost { @closures.has(each) }
-  claim every each in @closures { is_inside_any(each, @outermost) }
+  claim every each in @outermost { @alternate.closures.has(each) }
+  claim every each in @alternate.closures { is_inside_any(each, @outermost) }
   claim are_in_order(@outermost)
 
 spec fn is_inside_any(closure: Closure, others: [Closure]) -> Bool {
@@ -22,10 +28,10 @@ spec fn are_in_order(closures: [Closure]) -> Bool {
   }
 }
 
-pub fn Schedule.new(closures: [Closure]) -> Schedule {
-  claim result.closures == closures
+pub fn Schedule.new(alternate: Alternate) -> Schedule {
+  claim identical(result.alternate, alternate)
 
-  var sorted = copy closures, outermost = List<Closure>()
+  var sorted = copy alternate.closures, outermost = List<Closure>()
   sorted.sort_by_int(closure => closure.from.micros())
   for at, closure in sorted {
     invariant every done in sorted[..at] { is_inside_any(done, outermost) }
@@ -35,13 +41,22 @@ pub fn Schedule.new(closures: [Closure]) -> Schedule {
     outermost.push(closure)
   }
 
-  Schedule { closures, outermost }
+  Schedule { alternate, outermost }
 }
 
 // Says whether the airport is closed at any moment from `earliest` to `latest`, both included.
-pub fn Schedule.is_closed_within(self, earliest: Moment, latest: Moment) -> Bool {
-  claim result == any each in @closures { each.from <= latest and earliest < each.until }
+fn Schedule.is_closed_within(self, earliest: Moment, latest: Moment) -> Bool {
+  claim result == any each in @alternate.closures { each.from <= latest and earliest < each.until }
 
   at = @outermost.partition_point(each => each.until <= earliest)
   @outermost.get(at) is some(next) and next.from <= latest
+}
+
+pub fn Schedule.is_usable_at(self, leg: Leg, limits: Limits, moment: Moment) -> Bool {
+  claim result == Diversion { leg, to: @alternate, limits }.is_usable(moment)
+
+  diversion = Diversion { leg, to: @alternate, limits }
+  arrival = diversion.arrival(moment)
+  diversion.is_in_reach(moment)
+    and not @is_closed_within(arrival - limits.margin(), arrival + limits.margin())
 }
