@@ -6,12 +6,13 @@ pub module
 import json { Json }
 import ./airports { Alternate }
 import ./briefing
-import ./diversion { Diversion, can_divert, geometry_holds, is_found_usable }
+import ./diversion { Diversion }
 import ./limits
 import ./nearest
 import ./parts { Part }
 import ./repeats
 import ./route { Leg, Route }
+import ./search { can_divert, geometry_holds, is_found_covered, uncovered_spans }
 import ./spans { Span, are_apart, covers }
 import ./sphere
 
@@ -55,52 +56,6 @@ pub fn Gap.duration(self) -> Duration { @end.time - @start.time }
 pub fn Gap.length_nm(self) -> F64 { @end.flown_nm - @start.flown_nm }
 
 fn Gap.span(self) -> Span { Span { start: @start.time, end: @end.time } }
-
-spec fn is_found_covered(
-  legs: [Leg],
-  alternates: [Alternate],
-  limits: Limits,
-  moment: Moment,
-) -> Bool {
-  any leg in legs {
-    leg.span.has(moment) and any each in alternates { is_found_usable(each, leg, limits, moment) }
-  }
-}
-
-fn uncovered_spans(flight: Route, alternates: [Alternate], limits: Limits) -> List<Span> {
-  claim are_apart(result, flight.span)
-  claim every moment: Moment {
-    covers(result, moment)
-      == (flight.span.has(moment) and not is_found_covered(flight.legs, alternates, limits, moment))
-  }
-
-  claim if every leg in flight.legs { geometry_holds(leg, alternates, limits) } {
-    every moment: Moment {
-      covers(result, moment)
-        == (flight.span.has(moment)
-          and not any leg in flight.legs { can_divert(leg, alternates, limits, moment) })
-    }
-  }
-
-  // Each leg's spans are joined up at once, so that those of every leg aren't all kept.
-  var covered = List<Span>()
-  for at, leg in flight.legs {
-    invariant every moment: Moment {
-      covers(covered, moment) == is_found_covered(flight.legs[..at], alternates, limits, moment)
-    }
-
-    invariant if every each_leg in flight.legs { geometry_holds(each_leg, alternates, limits) } {
-      every moment: Moment {
-        covers(covered, moment)
-          == any done in flight.legs[..at] { can_divert(done, alternates, limits, moment) }
-      }
-    }
-
-    covered += leg.span.shared_with(diversion.usable_spans(leg, alternates, limits))
-  }
-
-  flight.span.without(covered)
-}
 
 fn Plan.alternates(self) -> List<Alternate> {
   // No airport is lost or made up, and each keeps its place and all of its closures.
@@ -165,6 +120,12 @@ pub fn find_gaps(plan: Plan) -> List<Gap> fails RouteError | RepeatedAirport {
     every moment: Moment {
       covers(result.map(gap => gap.span()), moment) == plan.is_uncovered_at(moment)
     }
+  } by {
+    search.found_covered_just_when_it_can_divert(
+      Route(plan.waypoints).legs,
+      plan.alternates(),
+      plan.limits,
+    )
   }
 
   // Whatever the trigonometry gives, gaps lie within the flight, in order, and never touch.
@@ -331,8 +292,7 @@ pub proof fn covered_stretch_has_the_nearest_usable_airport(
   spec divided = parts.divide(flight, alternates, plan.limits)
   prove divided[at] == stretch.part()
   parts.part_is_right(divided, flight, alternates, plan.limits, at, moment)
-  prove diversion.search_is_exact(leg, alternates, plan.limits)
-  prove geometry_holds(leg, alternates, plan.limits)
+  search.found_just_when_usable(leg, alternates, plan.limits, moment)
 }
 
 // `after` is the same plan with more closures, which may be anywhere in any airport's list.
@@ -356,7 +316,7 @@ pub proof fn closures_never_shorten_a_gap(before: Plan, after: Plan, moment: Mom
         can_divert(leg, before.alternates(), before.limits, moment)
       }
     } by {
-      diversion.closures_never_help(
+      search.closures_never_help(
         leg,
         before.alternates(),
         after.alternates(),
@@ -384,7 +344,7 @@ pub proof fn larger_margin_never_shortens_a_gap(before: Plan, after: Plan, momen
         can_divert(leg, before.alternates(), before.limits, moment)
       }
     } by {
-      diversion.larger_margin_never_helps(
+      search.larger_margin_never_helps(
         leg,
         before.alternates(),
         before.limits,

@@ -11,7 +11,6 @@ import ./airports { Alternate, Closure }
 import ./limits { Limits }
 import ./route { Leg }
 import ./spans { Span, changes_at_most_once, covers }
-import ./sphere { Cap }
 
 // The diversions from every point of one leg to one airport.
 pub data Diversion { leg: Leg, to: read Alternate, limits: Limits }
@@ -160,7 +159,7 @@ pub inline fn Diversion.open_spans(self, pieces_in_reach: [Span]) -> List<Span> 
   pieces_in_reach.flat_map(piece => @open_in(piece))
 }
 
-spec fn Diversion.is_well_cut(self) -> Bool {
+pub spec fn Diversion.is_well_cut(self) -> Bool {
   every piece in @pieces() { @crosses_once(piece) }
 }
 
@@ -174,7 +173,7 @@ proof fn reach_is_exact(diversion: Diversion, piece: Span) {
   }
 }
 
-fn Diversion.usable_spans(self) -> List<Span> {
+pub fn Diversion.usable_spans(self) -> List<Span> {
   claim if @is_well_cut() {
     every moment: Moment {
       covers(result, moment) == (@leg.span.has(moment) and @is_usable(moment))
@@ -212,120 +211,4 @@ pub fn Diversion.extreme_arrivals(self, span: Span) -> List<Moment> {
   @pieces_in_reach().flat_map(piece => {
     piece.overlap(span).ends().map(end => piece.steadied(end, moment => @arrival(moment)))
   })
-}
-
-pub fn nearby(leg: Leg, limits: Limits) -> Cap {
-  leg.arc.surroundings(sphere.to_angle(limits.reach_nm()))
-}
-
-// Says that the aircraft is on this leg, and that some airport is usable.
-pub spec fn can_divert(leg: Leg, alternates: [Alternate], limits: Limits, moment: Moment) -> Bool {
-  leg.span.has(moment)
-    and any alternate in alternates { Diversion { leg, to: alternate, limits }.is_usable(moment) }
-}
-
-// All that the proofs take on trust from the trigonometry: the leg is cut in the right places for
-// each airport that's nearby, and the others are never in reach.
-pub spec fn geometry_holds(leg: Leg, alternates: [Alternate], limits: Limits) -> Bool {
-  every alternate in alternates {
-    diversion = Diversion { leg, to: alternate, limits }
-    if nearby(leg, limits).has(alternate.point) {
-      diversion.is_well_cut()
-    } else {
-      every moment: Moment { not (leg.span.has(moment) and diversion.is_in_reach(moment)) }
-    }
-  }
-}
-
-// Says that the search finds the airport usable, whether or not the cuts and the skipping are
-// right.
-pub spec fn is_found_usable(
-  alternate: Alternate,
-  leg: Leg,
-  limits: Limits,
-  moment: Moment,
-) -> Bool {
-  opaque
-  nearby(leg, limits).has(alternate.point)
-    and covers(Diversion { leg, to: alternate, limits }.usable_spans(), moment)
-}
-
-pub spec fn is_found_exactly(alternate: Alternate, leg: Leg, limits: Limits) -> Bool {
-  opaque
-  every moment: Moment {
-    if leg.span.has(moment) {
-      is_found_usable(alternate, leg, limits, moment)
-        == Diversion { leg, to: alternate, limits }.is_usable(moment)
-    }
-  }
-}
-
-// Says that the search finds just what's usable, if the cuts and the skipping are right.
-pub spec fn search_is_exact(leg: Leg, alternates: [Alternate], limits: Limits) -> Bool {
-  not geometry_holds(leg, alternates, limits)
-    or every each in alternates { is_found_exactly(each, leg, limits) }
-}
-
-// Returns when each airport is usable during the leg. The spans overlap, and are in no order.
-pub fn usable_spans(leg: Leg, alternates: [Alternate], limits: Limits) -> List<Span> {
-  claim every moment: Moment {
-    covers(result, moment) == any each in alternates { is_found_usable(each, leg, limits, moment) }
-  }
-
-  claim if geometry_holds(leg, alternates, limits) {
-    every moment: Moment {
-      covers(result, moment) == can_divert(leg, alternates, limits, moment)
-    }
-  }
-
-  cap = nearby(leg, limits)
-  var usable = List<Span>()
-  for at, alternate in alternates {
-    invariant every moment: Moment {
-      covers(usable, moment)
-        == any each in alternates[..at] { is_found_usable(each, leg, limits, moment) }
-    }
-
-    invariant if geometry_holds(leg, alternates, limits) {
-      every moment: Moment {
-        covers(usable, moment) == can_divert(leg, alternates[..at], limits, moment)
-      }
-    }
-
-    if not cap.has(alternate.point) { continue }
-    usable += Diversion { leg, to: alternate, limits }.usable_spans()
-  }
-
-  usable
-}
-
-// `after` has the same airports, each with at least the closures that it had.
-pub proof fn closures_never_help(
-  leg: Leg,
-  before: [Alternate],
-  after: [Alternate],
-  limits: Limits,
-  moment: Moment,
-) {
-  require after.size == before.size
-  require every at, alternate in before {
-    identical(after[at].point, alternate.point)
-      and every closure in alternate.closures { after[at].closures.has(closure) }
-  }
-
-  claim if can_divert(leg, after, limits, moment) { can_divert(leg, before, limits, moment) }
-}
-
-pub proof fn larger_margin_never_helps(
-  leg: Leg,
-  alternates: [Alternate],
-  before: Limits,
-  after: Limits,
-  moment: Moment,
-) {
-  require after.only_widens_margin_of(before)
-
-  claim if can_divert(leg, alternates, after, moment) {
-    can_divert(leg, alternates, before, moment)
-  }
 }

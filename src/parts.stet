@@ -2,11 +2,12 @@
 import json { Json }
 import random
 import ./airports { Alternate }
-import ./diversion { Diversion, is_found_exactly, is_found_usable, search_is_exact }
+import ./diversion { Diversion }
 import ./limits { Limits }
 import ./nearest { compares_well, is_nearer }
 import ./roster { Candidate, Roster }
 import ./route { Leg, Route }
+import ./search { is_found_usable }
 import ./spans { Span, covers }
 
 pub type Status = covered | closed | out_of_reach
@@ -58,15 +59,10 @@ fn candidates_in(whole: Candidate, take spans: List<Span>) -> List<Candidate> {
 // decides.
 fn Candidates.new(leg: Leg, alternates: [Alternate], limits: Limits) -> Candidates {
   claim are_the_usable(result.usable.candidates, leg, alternates, limits)
-  claim search_is_exact(leg, alternates, limits)
 
-  cap = diversion.nearby(leg, limits)
+  cap = search.nearby(leg, limits)
   var usable = List<Candidate>(), in_reach = List<Candidate>(), all = List<Candidate>()
   for airport, alternate in alternates {
-    invariant if diversion.geometry_holds(leg, alternates, limits) {
-      every done in alternates[..airport] { is_found_exactly(done, leg, limits) }
-    }
-
     invariant are_the_usable(usable, leg, alternates[..airport], limits)
 
     whole = Candidate { airport, point: alternate.point, span: leg.span }
@@ -273,13 +269,10 @@ pub proof fn part_is_right(
 
 // Returns the parts in flight order, each as long as it can be.
 pub fn divide(flight: Route, alternates: [Alternate], limits: Limits) -> List<Part> {
-  claim every leg in flight.legs { search_is_exact(leg, alternates, limits) }
   claim fill(result, flight.span) and are_right(result, flight, alternates, limits)
 
   var parts = List<Part>(), start = flight.span.start
   for at, leg in flight.legs {
-    invariant every done in flight.legs[..at] { search_is_exact(done, alternates, limits) }
-
     // The parts so far fill the legs before this one, and are right.
     invariant start == if at == 0 { flight.span.start } else { flight.legs[at - 1].span.end }
     invariant fill(parts, Span { start: flight.span.start, end: start }) and ends_at(parts, start)
