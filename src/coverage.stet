@@ -1,7 +1,10 @@
 // The library's entry: reads a plan, finds the stretches of its flight where there's no airport to
-// divert to, and briefs the whole flight.
+// divert to, and briefs the whole flight. Those three calls come after their types. The rules that
+// compare one answer with another are proved in theorems.stet.
 
 pub module
+
+part theorems
 
 import json { Json }
 import ./airports { Alternate }
@@ -9,7 +12,7 @@ import ./briefing
 import ./diversion { Diversion }
 import ./limits
 import ./nearest
-import ./parts { Part }
+import ./parts
 import ./repeats
 import ./route { Leg, Route }
 import ./search { can_divert, geometry_holds, is_found_covered, uncovered_spans }
@@ -38,15 +41,6 @@ pub type ReadError = json.Error
 
 pub data Plan is Json { limits: Limits, waypoints: List<Waypoint>, airports: List<Airport> }
 
-// Reads a plan from its JSON, as the command does, or fails and says what's wrong and where. Use no
-// other reader, since one may skip a misspelled closure or margin. A bad route or a repeated
-// airport is read, and is then refused by `find_gaps` and `brief`.
-pub fn read_plan(source: [u8]) -> Plan fails ReadError {
-  claim never panics
-
-  json.decode_strict<Plan>(source)
-}
-
 // A stretch with no usable airport. `start` is its first microsecond, and `end` is the first one
 // that's covered again, or the last waypoint.
 pub data Gap is Json { start: RoutePoint, end: RoutePoint }
@@ -55,51 +49,21 @@ pub fn Gap.duration(self) -> Duration { @end.time - @start.time }
 
 pub fn Gap.length_nm(self) -> F64 { @end.flown_nm - @start.flown_nm }
 
-fn Gap.span(self) -> Span { Span { start: @start.time, end: @end.time } }
-
-fn Plan.alternates(self) -> List<Alternate> {
-  // No airport is lost or made up, and each keeps its place and all of its closures.
-  claim result.size == @airports.size and every at, airport in @airports {
-    identical(result[at].point, airport.position.point())
-      and result[at].closures == airport.closures
-  }
-
-  @airports.map(airport => Alternate(airport))
+pub data Briefing {
+  gaps: List<Gap>,
+  stretches: List<Stretch>,
+  longest_covered: DiversionLength?,  // The longest diversion of any covered stretch.
 }
 
-// Says that the cuts and the skipping are right on every leg.
-spec fn Plan.is_well_searched(self) -> Bool {
-  Route(@waypoints) returns flight
-    and every leg in flight.legs { geometry_holds(leg, @alternates(), @limits) }
-}
+pub Briefing is Json { writes_null = true }
 
-// Says that the aircraft is in flight, with no usable airport.
-spec fn Plan.is_uncovered_at(self, moment: Moment) -> Bool {
-  Route(@waypoints) returns flight
-    and flight.span.has(moment)
-    and not any leg in flight.legs { can_divert(leg, @alternates(), @limits, moment) }
-}
+// Reads a plan from its JSON, as the command does, or fails and says what's wrong and where. Use no
+// other reader, since one may skip a misspelled closure or margin. A bad route or a repeated
+// airport is read, and is then refused by `find_gaps` and `brief`.
+pub fn read_plan(source: [u8]) -> Plan fails ReadError {
+  claim never panics
 
-fn Plan.checked_route(self) -> Route {
-  claim if succeeds { identical(result, Route(@waypoints)) }
-
-  flight = Route(@waypoints)
-  if repeats.first_repeat(@airports) is some(repeat) { fail repeat }
-  flight
-}
-
-fn gaps_along(flight: Route, uncovered: [Span]) -> List<Gap> {
-  claim result.map(gap => gap.span()) == uncovered
-  claim every gap in result { flight.passes(gap.start) and flight.passes(gap.end) }
-
-  var gaps = List<Gap>()
-  for span in uncovered {
-    invariant every gap in gaps { flight.passes(gap.start) and flight.passes(gap.end) }
-
-    gaps.push(Gap { start: flight.progress_at(span.start), end: flight.progress_at(span.end) })
-  }
-
-  gaps
+  json.decode_strict<Plan>(source)
 }
 
 // Returns every gap, in flight order. It fails with a RouteError if the waypoints aren't a route,
@@ -156,27 +120,6 @@ pub fn find_gaps(plan: Plan) -> List<Gap> fails RouteError | RepeatedAirport {
   gaps_along(flight, uncovered_spans(flight, plan.alternates(), plan.limits))
 }
 
-pub data Briefing {
-  gaps: List<Gap>,
-  stretches: List<Stretch>,
-  longest_covered: DiversionLength?,  // The longest diversion of any covered stretch.
-}
-
-pub Briefing is Json { writes_null = true }
-
-fn uncovered_among(divided: [Part], whole: Span) -> List<Span> {
-  claim are_apart(result, whole)
-  claim if parts.fill(divided, whole) {
-    every part in divided {
-      every moment: Moment {
-        if part.span.has(moment) { covers(result, moment) == (part.status != :covered) }
-      }
-    }
-  }
-
-  whole.without(divided.filter(part => part.status == :covered).map(part => part.span))
-}
-
 // Returns the gaps that `find_gaps` does, and the whole flight in stretches. It fails as that does.
 pub fn brief(plan: Plan) -> Briefing fails RouteError | RepeatedAirport {
   claim succeeds == (route.is_flyable(plan.waypoints) and repeats.are_distinct(plan.airports))
@@ -216,141 +159,55 @@ pub fn brief(plan: Plan) -> Briefing fails RouteError | RepeatedAirport {
 
   // Calling `find_gaps` would search every leg again, which is most of the work.
   Briefing {
-    gaps: gaps_along(flight, uncovered_among(divided, flight.span)),
+    gaps: gaps_along(flight, parts.uncovered_among(divided, flight.span)),
     longest_covered: briefing.longest_covered(stretches),
     stretches,
   }
 }
 
-// This holds whatever the trigonometry gives.
-pub proof fn uncovered_stretches_are_the_gaps(
-  plan: Plan,
-  found: Briefing,
-  gaps: [Gap],
-  at: Int,
-  moment: Moment,
-) {
-  require brief(plan) returns briefed and identical(briefed, found)
-  require find_gaps(plan) returns listed and identical(listed[..], gaps)
-  require 0 <= at < found.stretches.size
+fn Plan.checked_route(self) -> Route {
+  claim if succeeds { identical(result, Route(@waypoints)) }
 
-  spec stretch = found.stretches[at]
-
-  require stretch.start.time <= moment < stretch.end.time
-
-  claim covers(gaps.map(gap => gap.span()), moment) == (stretch.status != :covered)
-
-  spec flight = Route(plan.waypoints)
-  spec alternates = plan.alternates()
-  spec divided = parts.divide(flight, alternates, plan.limits)
-  prove divided[at] == stretch.part()
-  route.some_leg_has(flight.legs, moment)
-  parts.part_is_right(divided, flight, alternates, plan.limits, at, moment)
-  prove is_found_covered(flight.legs, alternates, plan.limits, moment)
-    == (stretch.status == :covered)
+  flight = Route(@waypoints)
+  if repeats.first_repeat(@airports) is some(repeat) { fail repeat }
+  flight
 }
 
-spec fn is_nearest_usable(
-  airport: Int?,
-  leg: Leg,
-  alternates: [Alternate],
-  limits: Limits,
-  moment: Moment,
-) -> Bool {
-  airport is some(index)
-    and alternates.get(index) is some(chosen)
-    and Diversion { leg, to: chosen, limits }.is_usable(moment)
-    and (not parts.comparisons_hold(leg, alternates) or every other in alternates {
-      not (Diversion { leg, to: other, limits }.is_usable(moment)
-        and nearest.is_nearer(leg, other.point, chosen.point, moment))
-    })
-}
-
-pub proof fn covered_stretch_has_the_nearest_usable_airport(
-  plan: Plan,
-  found: Briefing,
-  at: Int,
-  leg_at: Int,
-  moment: Moment,
-) {
-  require brief(plan) returns briefed and identical(briefed, found)
-  require plan.is_well_searched(), 0 <= at < found.stretches.size
-
-  spec stretch = found.stretches[at]
-
-  require stretch.status == :covered, stretch.start.time <= moment < stretch.end.time
-  require 0 <= leg_at < Route(plan.waypoints).legs.size
-
-  spec leg = Route(plan.waypoints).legs[leg_at]
-
-  require leg.span.has(moment)
-
-  claim is_nearest_usable(stretch.airport?.index, leg, plan.alternates(), plan.limits, moment)
-
-  spec flight = Route(plan.waypoints)
-  spec alternates = plan.alternates()
-  spec divided = parts.divide(flight, alternates, plan.limits)
-  prove divided[at] == stretch.part()
-  parts.part_is_right(divided, flight, alternates, plan.limits, at, moment)
-  search.found_just_when_usable(leg, alternates, plan.limits, moment)
-}
-
-// `after` is the same plan with more closures, which may be anywhere in any airport's list.
-pub proof fn closures_never_shorten_a_gap(before: Plan, after: Plan, moment: Moment) {
-  require identical(after.limits, before.limits), identical(after.waypoints, before.waypoints)
-  require after.airports.size == before.airports.size
-  require every at, airport in before.airports {
-    identical(after.airports[at].position, airport.position)
-      and every closure in airport.closures { after.airports[at].closures.has(closure) }
+fn Plan.alternates(self) -> List<Alternate> {
+  // No airport is lost or made up, and each keeps its place and all of its closures.
+  claim result.size == @airports.size and every at, airport in @airports {
+    identical(result[at].point, airport.position.point())
+      and result[at].closures == airport.closures
   }
 
-  claim if find_gaps(before) returns gaps_before
-      and find_gaps(after) returns gaps_after
-      and before.is_well_searched()
-      and after.is_well_searched()
-      and covers(gaps_before.map(gap => gap.span()), moment) {
-    covers(gaps_after.map(gap => gap.span()), moment)
-  } by {
-    prove every leg in Route(before.waypoints).legs {
-      if can_divert(leg, after.alternates(), before.limits, moment) {
-        can_divert(leg, before.alternates(), before.limits, moment)
-      }
-    } by {
-      search.closures_never_help(
-        leg,
-        before.alternates(),
-        after.alternates(),
-        before.limits,
-        moment,
-      )
-    }
-  }
+  @airports.map(airport => Alternate(airport))
 }
 
-// `after` is the same plan with a margin that's at least as large.
-pub proof fn larger_margin_never_shortens_a_gap(before: Plan, after: Plan, moment: Moment) {
-  require identical(after.waypoints, before.waypoints), identical(after.airports, before.airports)
-  require after.limits.only_widens_margin_of(before.limits)
+fn gaps_along(flight: Route, uncovered: [Span]) -> List<Gap> {
+  claim result.map(gap => gap.span()) == uncovered
+  claim every gap in result { flight.passes(gap.start) and flight.passes(gap.end) }
 
-  claim if find_gaps(before) returns gaps_before
-      and find_gaps(after) returns gaps_after
-      and before.is_well_searched()
-      and after.is_well_searched()
-      and covers(gaps_before.map(gap => gap.span()), moment) {
-    covers(gaps_after.map(gap => gap.span()), moment)
-  } by {
-    prove every leg in Route(before.waypoints).legs {
-      if can_divert(leg, after.alternates(), after.limits, moment) {
-        can_divert(leg, before.alternates(), before.limits, moment)
-      }
-    } by {
-      search.larger_margin_never_helps(
-        leg,
-        before.alternates(),
-        before.limits,
-        after.limits,
-        moment,
-      )
-    }
+  var gaps = List<Gap>()
+  for span in uncovered {
+    invariant every gap in gaps { flight.passes(gap.start) and flight.passes(gap.end) }
+
+    gaps.push(Gap { start: flight.progress_at(span.start), end: flight.progress_at(span.end) })
   }
+
+  gaps
+}
+
+fn Gap.span(self) -> Span { Span { start: @start.time, end: @end.time } }
+
+// Says that the cuts and the skipping are right on every leg.
+spec fn Plan.is_well_searched(self) -> Bool {
+  Route(@waypoints) returns flight
+    and every leg in flight.legs { geometry_holds(leg, @alternates(), @limits) }
+}
+
+// Says that the aircraft is in flight, with no usable airport.
+spec fn Plan.is_uncovered_at(self, moment: Moment) -> Bool {
+  Route(@waypoints) returns flight
+    and flight.span.has(moment)
+    and not any leg in flight.legs { can_divert(leg, @alternates(), @limits, moment) }
 }

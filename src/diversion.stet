@@ -73,19 +73,8 @@ spec fn Diversion.misses(self, moment: Moment, closure: Closure) -> Bool {
   closure.from - @arrival(moment) > margin or @arrival(moment) - closure.until >= margin
 }
 
-spec fn Diversion.is_open(self, moment: Moment) -> Bool {
+pub spec fn Diversion.is_open(self, moment: Moment) -> Bool {
   every closure in @to.closures { @misses(moment, closure) }
-}
-
-// The rule in the planner's words: no moment within the margin of the arrival is in any closure.
-pub proof fn open_means_all_through_the_margin(diversion: Diversion, moment: Moment) {
-  spec arrival = diversion.arrival(moment)
-  spec margin = diversion.limits.margin_minutes * 60s
-  claim diversion.is_open(moment) == every closure in diversion.to.closures {
-    every closed: Moment {
-      not (closure.from <= closed < closure.until and -margin <= closed - arrival <= margin)
-    }
-  }
 }
 
 // The spec's rule for one airport, at one moment.

@@ -8,7 +8,7 @@ import ./nearest { compares_well, is_nearer }
 import ./roster { Candidate, Roster }
 import ./route { Leg, Route }
 import ./search { is_found_usable }
-import ./spans { Span, covers }
+import ./spans { Span, are_apart, covers }
 
 pub type Status = covered | closed | out_of_reach
 
@@ -307,4 +307,18 @@ pub fn divide(flight: Route, alternates: [Alternate], limits: Limits) -> List<Pa
   }
 
   parts
+}
+
+// Returns the spans that no covered part has, each as long as it can be.
+pub fn uncovered_among(parts: [Part], whole: Span) -> List<Span> {
+  claim are_apart(result, whole)
+  claim if fill(parts, whole) {
+    every part in parts {
+      every moment: Moment {
+        if part.span.has(moment) { covers(result, moment) == (part.status != :covered) }
+      }
+    }
+  }
+
+  whole.without(parts.filter(part => part.status == :covered).map(part => part.span))
 }

@@ -137,34 +137,3 @@ pub proof fn found_covered_just_when_it_can_divert(
     }
   }
 }
-
-// `after` has the same airports, each with at least the closures that it had.
-pub proof fn closures_never_help(
-  leg: Leg,
-  before: [Alternate],
-  after: [Alternate],
-  limits: Limits,
-  moment: Moment,
-) {
-  require after.size == before.size
-  require every at, alternate in before {
-    identical(after[at].point, alternate.point)
-      and every closure in alternate.closures { after[at].closures.has(closure) }
-  }
-
-  claim if can_divert(leg, after, limits, moment) { can_divert(leg, before, limits, moment) }
-}
-
-pub proof fn larger_margin_never_helps(
-  leg: Leg,
-  alternates: [Alternate],
-  before: Limits,
-  after: Limits,
-  moment: Moment,
-) {
-  require after.only_widens_margin_of(before)
-
-  claim if can_divert(leg, alternates, after, moment) {
-    can_divert(leg, alternates, before, moment)
-  }
-}
