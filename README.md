@@ -251,11 +251,11 @@ Proved **only if the search's shortcuts are right** for the plan:
   a micrometer.
 
 The search doesn't try every airport at every microsecond. It takes these shortcuts:
-- It cuts each leg into pieces, and assumes that no limit or closure's edge is crossed twice in one.
-- It skips an airport that's far from a leg, and assumes that it's never in reach.
-- To find the nearest, it compares airports in pairs. It assumes that one gains or loses a lead of over
+- **Cut.** It cuts each leg into pieces, and assumes that no limit or closure's edge is crossed twice in one.
+- **Skip.** It skips an airport that's far from a leg, and assumes that it's never in reach.
+- **Turn.** To find the nearest, it compares airports in pairs. It assumes that one gains or loses a lead of over
   a micrometer at most once on each side of where the difference between their distances turns around.
-- It skips comparing an airport that's clearly farther than another at two moments of a leg, and
+- **Lead.** It skips comparing an airport that's clearly farther than another at two moments of a leg, and
   assumes that it's never the nearer one between them.
 
 **That the shortcuts are right is only tested, and the program doesn't check them as it runs.**

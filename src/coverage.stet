@@ -15,7 +15,7 @@ import ./nearest
 import ./parts
 import ./repeats
 import ./route { Leg, Route }
-import ./search { can_divert, geometry_holds, is_found_covered, uncovered_spans }
+import ./search { can_divert, gap_shortcuts_hold, is_found_covered, uncovered_spans }
 import ./spans { Span, are_apart, covers }
 import ./sphere
 
@@ -80,7 +80,7 @@ pub fn find_gaps(plan: Plan) -> List<Gap> fails RouteError | RepeatedAirport {
       == uncovered_spans(Route(plan.waypoints), plan.alternates(), plan.limits)
   }
 
-  claim if succeeds and plan.is_well_searched() {
+  claim if succeeds and plan.gap_shortcuts_hold() {
     every moment: Moment {
       covers(result.map(gap => gap.span()), moment) == plan.is_uncovered_at(moment)
     }
@@ -199,10 +199,10 @@ fn gaps_along(flight: Route, uncovered: [Span]) -> List<Gap> {
 
 fn Gap.span(self) -> Span { Span { start: @start.time, end: @end.time } }
 
-// Says that the cuts and the skipping are right on every leg.
-spec fn Plan.is_well_searched(self) -> Bool {
+// Says that the cut and skip shortcuts hold on every leg.
+spec fn Plan.gap_shortcuts_hold(self) -> Bool {
   Route(@waypoints) returns flight
-    and every leg in flight.legs { geometry_holds(leg, @alternates(), @limits) }
+    and every leg in flight.legs { gap_shortcuts_hold(leg, @alternates(), @limits) }
 }
 
 // Says that the aircraft is in flight, with no usable airport.

@@ -82,13 +82,18 @@ pub spec fn Diversion.is_usable(self, moment: Moment) -> Bool {
   @is_in_reach(moment) and @is_open(moment)
 }
 
-// What the cuts are for: within the piece, the limit and each end of a closure's margin are crossed
-// at most once. That rests on trigonometry in floats, so it's tested and not proved.
+// Says that within the piece, the limit and each end of a closure's margin are crossed at most
+// once.
 spec fn Diversion.crosses_once(self, piece: Span) -> Bool {
   changes_at_most_once(piece, moment => @is_in_reach(moment)) and every closure in @to.closures {
     changes_at_most_once(piece, moment => @has_closed(moment, closure))
       and changes_at_most_once(piece, moment => @has_not_reopened(moment, closure))
   }
+}
+
+// The cut shortcut in README.md. It rests on trigonometry in floats, so it's tested and not proved.
+pub spec fn Diversion.cut_shortcut_holds(self) -> Bool {
+  every piece in @pieces() { @crosses_once(piece) }
 }
 
 fn Diversion.reach_in(self, piece: Span) -> Span {
@@ -148,10 +153,6 @@ pub inline fn Diversion.open_spans(self, pieces_in_reach: [Span]) -> List<Span> 
   pieces_in_reach.flat_map(piece => @open_in(piece))
 }
 
-pub spec fn Diversion.is_well_cut(self) -> Bool {
-  every piece in @pieces() { @crosses_once(piece) }
-}
-
 proof fn reach_is_exact(diversion: Diversion, piece: Span) {
   require diversion.crosses_once(piece)
 
@@ -163,7 +164,7 @@ proof fn reach_is_exact(diversion: Diversion, piece: Span) {
 }
 
 pub fn Diversion.usable_spans(self) -> List<Span> {
-  claim if @is_well_cut() {
+  claim if @cut_shortcut_holds() {
     every moment: Moment {
       covers(result, moment) == (@leg.span.has(moment) and @is_usable(moment))
     }
@@ -171,7 +172,7 @@ pub fn Diversion.usable_spans(self) -> List<Span> {
 
   in_reach = @pieces_in_reach()
   spec pieces = @pieces()
-  prove if @is_well_cut() {
+  prove if @cut_shortcut_holds() {
     (every part in in_reach { @crosses_once(part) }) and every moment: Moment {
       covers(in_reach, moment) == (@leg.span.has(moment) and @is_in_reach(moment))
     }

@@ -1,4 +1,4 @@
-// Tests `geometry_holds` directly, since the proofs take it on trust. A misplaced cut shows in the
+// Tests the cut shortcut directly, since the proofs take it on trust. A misplaced cut shows in the
 // gaps only if a limit or a closure falls just beside it, but here it shows for any airport.
 import random
 import ./fixtures { anywhere, moments_in, moves_one_way, reaching, waypoint }

@@ -42,7 +42,9 @@ fn turning_time(leg: Leg, a: Point, b: Point) -> Moment {
   leg.time_past(leg.arc.turn_of_difference(a, b).floor_mod(pi)) else leg.span.end
 }
 
-spec fn is_turn_right(leg: Leg, a: Point, b: Point) -> Bool {
+// The turn shortcut in README.md: on each side of the turn, `a` gains or loses its lead at most
+// once.
+spec fn turn_shortcut_holds(leg: Leg, a: Point, b: Point) -> Bool {
   spans.changes_once_each_side(
     leg.span,
     turning_time(leg, a, b),
@@ -50,7 +52,8 @@ spec fn is_turn_right(leg: Leg, a: Point, b: Point) -> Bool {
   )
 }
 
-spec fn is_quick_test_right(leg: Leg, a: Point, b: Point, span: Span) -> Bool {
+// The lead shortcut in README.md: if `b` clearly leads at both ends, `a` never beats it in between.
+spec fn lead_shortcut_holds(leg: Leg, a: Point, b: Point, span: Span) -> Bool {
   opaque
   if leg.span.start <= span.start
       and span.end <= leg.span.end
@@ -62,16 +65,16 @@ spec fn is_quick_test_right(leg: Leg, a: Point, b: Point, span: Span) -> Bool {
   }
 }
 
-// All that the proofs take on trust about comparing two airports. It rests on trigonometry in
-// floats, so it's tested and not proved.
-pub spec fn compares_well(leg: Leg, a: Point, b: Point) -> Bool {
+// The two shortcuts that choosing the nearest rests on. Both come from trigonometry in floats, so
+// they're tested and not proved.
+pub spec fn nearest_shortcuts_hold_for(leg: Leg, a: Point, b: Point) -> Bool {
   opaque
-  is_turn_right(leg, a, b) and every span: Span { is_quick_test_right(leg, a, b, span) }
+  turn_shortcut_holds(leg, a, b) and every span: Span { lead_shortcut_holds(leg, a, b, span) }
 }
 
-pub spec fn all_compare_well(leg: Leg, candidates: [Candidate]) -> Bool {
+pub spec fn nearest_shortcuts_hold_among(leg: Leg, candidates: [Candidate]) -> Bool {
   every a in candidates {
-    every b in candidates { compares_well(leg, a.point, b.point) }
+    every b in candidates { nearest_shortcuts_hold_for(leg, a.point, b.point) }
   }
 }
 
@@ -119,7 +122,7 @@ fn Leaders.first_upset(self, leg: Leg, rival: Candidate, span: Span) -> Moment? 
   claim if result is some(upset) { span.has(upset) }
   claim if leg.span.start <= span.start
       and span.end <= leg.span.end
-      and compares_well(leg, rival.point, @chosen.point) {
+      and nearest_shortcuts_hold_for(leg, rival.point, @chosen.point) {
     never_beats(leg, rival.point, @chosen.point, Span {
       start: span.start,
       end: result else span.end,
@@ -140,13 +143,13 @@ fn Leaders.first_upset(self, leg: Leg, rival: Candidate, span: Span) -> Moment? 
   ties else overtakes
 }
 
-// Says that the airport is a candidate all through the span, and that if the comparisons are right,
+// Says that the airport is a candidate all through the span, and that if the shortcuts hold,
 // no other is nearer by over a micrometer.
 pub spec fn is_nearest(leg: Leg, candidates: [Candidate], airport: Int, span: Span) -> Bool {
   any each in candidates {
     each.airport == airport
       and each.span.overlap(span) == span
-      and (not all_compare_well(leg, candidates) or every rival in candidates {
+      and (not nearest_shortcuts_hold_among(leg, candidates) or every rival in candidates {
         never_beats(leg, rival.point, each.point, rival.span.overlap(span))
       })
   }
@@ -164,7 +167,7 @@ pub fn choose(leg: Leg, edit roster: Roster, span: Span) -> Choice {
   require leg.span.start <= span.start < span.end <= leg.span.end
 
   spec candidates = (old roster).candidates
-  spec is_well_compared = all_compare_well(leg, candidates)
+  spec shortcuts_hold = nearest_shortcuts_hold_among(leg, candidates)
   claim identical(roster.candidates, old roster.candidates)
   claim span.start == result.span.start and span.start < result.span.end <= span.end
   claim if result.airport is some(airport) {
@@ -184,7 +187,7 @@ pub fn choose(leg: Leg, edit roster: Roster, span: Span) -> Choice {
   while roster.next(at, Span { start, end }) is some(next) {
     invariant end <= min(span.end, chosen.span.end)
     invariant is_place_at(leg, end, there)
-    invariant if is_well_compared {
+    invariant if shortcuts_hold {
       every done in candidates[..at] {
         never_beats(leg, done.point, chosen.point, done.span.overlap(Span { start, end }))
       }
@@ -192,11 +195,11 @@ pub fn choose(leg: Leg, edit roster: Roster, span: Span) -> Choice {
 
     rival = roster.candidates[next]
     at = next + 1
-    prove if is_well_compared { compares_well(leg, rival.point, chosen.point) }
+    prove if shortcuts_hold { nearest_shortcuts_hold_for(leg, rival.point, chosen.point) }
     if clearly_beats(chosen.point, rival.point, here)
         and clearly_beats(chosen.point, rival.point, there) {
-      prove if is_well_compared {
-        is_quick_test_right(leg, rival.point, chosen.point, Span { start, end })
+      prove if shortcuts_hold {
+        lead_shortcut_holds(leg, rival.point, chosen.point, Span { start, end })
       }
 
       continue

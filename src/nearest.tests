@@ -84,6 +84,7 @@ fn random_pair(edit rng: random.Rng, leg: Leg) -> (Point, Point) {
   (a, each(anywhere(edit rng).point(), leg.arc.point_at(rng.float() * 7.0), beside(edit rng, a)))
 }
 
+// This is the turn shortcut, which the proofs take on trust.
 test "on each side of its turn, the difference of two distances moves only one way" (seed: u32) {
   var rng = random.new(seed)
   leg = each(random_leg(edit rng), eastbound())
@@ -94,6 +95,7 @@ test "on each side of its turn, the difference of two distances moves only one w
   }
 }
 
+// This is the lead shortcut, which they also take on trust.
 test "an airport that clearly beats another at two moments beats it between them" (seed: u32) {
   var rng = random.new(seed)
   leg = random_leg(edit rng)

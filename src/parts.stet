@@ -4,7 +4,7 @@ import random
 import ./airports { Alternate }
 import ./diversion { Diversion }
 import ./limits { Limits }
-import ./nearest { compares_well, is_nearer }
+import ./nearest { nearest_shortcuts_hold_for, is_nearer }
 import ./roster { Candidate, Roster }
 import ./route { Leg, Route }
 import ./search { is_found_usable }
@@ -98,9 +98,10 @@ fn shuffled(take candidates: List<Candidate>) -> List<Candidate> {
   candidates
 }
 
-pub spec fn comparisons_hold(leg: Leg, alternates: [Alternate]) -> Bool {
+// Says that the turn and lead shortcuts hold for every pair of airports.
+pub spec fn nearest_shortcuts_hold(leg: Leg, alternates: [Alternate]) -> Bool {
   every a in alternates {
-    every b in alternates { compares_well(leg, a.point, b.point) }
+    every b in alternates { nearest_shortcuts_hold_for(leg, a.point, b.point) }
   }
 }
 
@@ -122,7 +123,7 @@ pub spec fn is_right(
   airport is some(at)
     and 0 <= at < alternates.size
     and is_found_usable(alternates[at], leg, limits, moment)
-    and (not comparisons_hold(leg, alternates) or every each in alternates {
+    and (not nearest_shortcuts_hold(leg, alternates) or every each in alternates {
       not (is_found_usable(each, leg, limits, moment)
         and is_nearer(leg, each.point, alternates[at].point, moment))
     })
@@ -172,7 +173,10 @@ proof fn nearest_usable_is_right(
 
   claim is_right(part.status, part.airport, leg, alternates, limits, moment)
 
-  prove if comparisons_hold(leg, alternates) { nearest.all_compare_well(leg, usable) }
+  prove if nearest_shortcuts_hold(leg, alternates) {
+    nearest.nearest_shortcuts_hold_among(leg, usable)
+  }
+
   prove every at, each in alternates {
     offers(usable, at, moment) == is_found_usable(each, leg, limits, moment)
   }

@@ -90,15 +90,21 @@ pub spec fn can_divert(leg: Leg, alternates: [Alternate], limits: Limits, moment
     and any alternate in alternates { Diversion { leg, to: alternate, limits }.is_usable(moment) }
 }
 
-// Says that the leg is cut in the right places for each airport that's nearby, and that the others
-// are never in reach.
-pub spec fn geometry_holds(leg: Leg, alternates: [Alternate], limits: Limits) -> Bool {
+// The skip shortcut in README.md, for an airport that isn't nearby. It's tested and not proved.
+spec fn skip_shortcut_holds(diversion: Diversion) -> Bool {
+  every moment: Moment {
+    not (diversion.leg.span.has(moment) and diversion.is_in_reach(moment))
+  }
+}
+
+// The two shortcuts that the gaps rest on. Choosing an airport takes two more, in nearest.stet.
+pub spec fn gap_shortcuts_hold(leg: Leg, alternates: [Alternate], limits: Limits) -> Bool {
   every alternate in alternates {
     diversion = Diversion { leg, to: alternate, limits }
     if nearby(leg, limits).has(alternate.point) {
-      diversion.is_well_cut()
+      diversion.cut_shortcut_holds()
     } else {
-      every moment: Moment { not (leg.span.has(moment) and diversion.is_in_reach(moment)) }
+      skip_shortcut_holds(diversion)
     }
   }
 }
@@ -109,7 +115,7 @@ pub proof fn found_just_when_usable(
   limits: Limits,
   moment: Moment,
 ) {
-  require geometry_holds(leg, alternates, limits), leg.span.has(moment)
+  require gap_shortcuts_hold(leg, alternates, limits), leg.span.has(moment)
 
   claim every each in alternates {
     is_found_usable(each, leg, limits, moment)
@@ -122,7 +128,7 @@ pub proof fn found_covered_just_when_it_can_divert(
   alternates: [Alternate],
   limits: Limits,
 ) {
-  require every leg in legs { geometry_holds(leg, alternates, limits) }
+  require every leg in legs { gap_shortcuts_hold(leg, alternates, limits) }
 
   claim every moment: Moment {
     is_found_covered(legs, alternates, limits, moment)

@@ -1,4 +1,4 @@
-// Tests the skipping of far airports directly, since the proofs take it on trust.
+// Tests the skip shortcut directly, since the proofs take it on trust.
 import random
 import ./fixtures { anywhere, moments_in, waypoint }
 

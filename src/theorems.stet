@@ -50,7 +50,7 @@ spec fn is_nearest_usable(
   airport is some(index)
     and alternates.get(index) is some(chosen)
     and Diversion { leg, to: chosen, limits }.is_usable(moment)
-    and (not parts.comparisons_hold(leg, alternates) or every other in alternates {
+    and (not parts.nearest_shortcuts_hold(leg, alternates) or every other in alternates {
       not (Diversion { leg, to: other, limits }.is_usable(moment)
         and nearest.is_nearer(leg, other.point, chosen.point, moment))
     })
@@ -64,7 +64,7 @@ pub proof fn covered_stretch_has_the_nearest_usable_airport(
   moment: Moment,
 ) {
   require brief(plan) returns briefed and identical(briefed, found)
-  require plan.is_well_searched(), 0 <= at < found.stretches.size
+  require plan.gap_shortcuts_hold(), 0 <= at < found.stretches.size
 
   spec stretch = found.stretches[at]
 
@@ -96,8 +96,8 @@ pub proof fn closures_never_shorten_a_gap(before: Plan, after: Plan, moment: Mom
 
   claim if find_gaps(before) returns gaps_before
       and find_gaps(after) returns gaps_after
-      and before.is_well_searched()
-      and after.is_well_searched()
+      and before.gap_shortcuts_hold()
+      and after.gap_shortcuts_hold()
       and covers(gaps_before.map(gap => gap.span()), moment) {
     covers(gaps_after.map(gap => gap.span()), moment)
   } by {
@@ -135,8 +135,8 @@ pub proof fn larger_margin_never_shortens_a_gap(before: Plan, after: Plan, momen
 
   claim if find_gaps(before) returns gaps_before
       and find_gaps(after) returns gaps_after
-      and before.is_well_searched()
-      and after.is_well_searched()
+      and before.gap_shortcuts_hold()
+      and after.gap_shortcuts_hold()
       and covers(gaps_before.map(gap => gap.span()), moment) {
     covers(gaps_after.map(gap => gap.span()), moment)
   } by {
