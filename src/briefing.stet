@@ -1,11 +1,11 @@
-// What a dispatcher is told about each part of a flight.
+// What a dispatcher is told about each stretch of a flight.
 import json { Json }
 import ./airports { Airport, Alternate }
 import ./diversion { Diversion }
 import ./limits { Limits }
-import ./parts { Part, Status }
 import ./route { Route, RoutePoint }
 import ./schedule { Schedule }
+import ./segments { Segment, Status }
 import ./spans { Span }
 
 // An airport's index in the plan, and its name as it's given there.
@@ -17,7 +17,7 @@ pub data DiversionLength is Json { nm: F64, minutes: F64 }
 // Both ends are included.
 pub data Window is Json { earliest: Moment, latest: Moment }
 
-// A part of the flight with one status and one airport. It includes `start` but not `end`.
+// A span of the flight with one status and one airport. It includes `start` but not `end`.
 pub data Stretch {
   start: RoutePoint,
   end: RoutePoint,
@@ -30,8 +30,8 @@ pub data Stretch {
 
 pub Stretch is Json { writes_null = true }
 
-internal fn Stretch.part(self) -> Part {
-  Part {
+internal fn Stretch.segment(self) -> Segment {
+  Segment {
     span: Span { start: @start.time, end: @end.time },
     status: @status,
     airport: @airport?.index,
@@ -48,16 +48,16 @@ fn Briefer.diversions(self, airport: Int, span: Span) -> List<Diversion> {
 
 fn Briefer.longest(self, airport: Int, span: Span) -> DiversionLength {
   nm = @diversions(airport, span).flat_map(each => each.extreme_distances(span)).max()
-    else panic("a part has a moment of the flight")
+    else panic("a segment has a moment of the flight")
   DiversionLength { nm, minutes: nm / @limits.speed_knots * 60.0 }
 }
 
-fn Briefer.window(self, part: Part) -> Window? {
-  if part.status != :covered { return none }
-  arrivals =
-    @diversions(try part.airport, part.span).flat_map(each => each.extreme_arrivals(part.span))
+fn Briefer.window(self, segment: Segment) -> Window? {
+  if segment.status != :covered { return none }
+  arrivals = @diversions(try segment.airport, segment.span)
+    .flat_map(each => each.extreme_arrivals(segment.span))
   (some(earliest), some(latest)) =
-    (arrivals.min(), arrivals.max()) else panic("a covered part is in reach of its airport")
+    (arrivals.min(), arrivals.max()) else panic("a covered segment is in reach of its airport")
 
   // Without the margin, a closure could miss the window and still make a gap.
   Window { earliest: earliest - @limits.margin(), latest: latest + @limits.margin() }
@@ -68,7 +68,7 @@ fn Briefer.is_usable_at(self, airport: Int, moment: Moment) -> Bool {
     .any(leg => @schedules[airport].is_usable_at(leg, @limits, moment))
 }
 
-fn Briefer.is_equal_time_point(self, before: Part, after: Part) -> Bool {
+fn Briefer.is_equal_time_point(self, before: Segment, after: Segment) -> Bool {
   (:covered, some(left)) = (before.status, before.airport) else return false
   (:covered, some(taken)) = (after.status, after.airport) else return false
   change = after.span.start
@@ -81,23 +81,23 @@ pub fn describe(
   airports: [Airport],
   alternates: [Alternate],
   limits: Limits,
-  parts: [Part],
+  segments: [Segment],
 ) -> List<Stretch> {
-  claim result.map(stretch => stretch.part()) == parts
+  claim result.map(stretch => stretch.segment()) == segments
 
   briefer = Briefer { flight, schedules: alternates.map(each => Schedule(each)), limits }
   var stretches = List<Stretch>()
-  for at, part in parts {
-    invariant stretches.map(stretch => stretch.part()) == parts[..at]
+  for at, segment in segments {
+    invariant stretches.map(stretch => stretch.segment()) == segments[..at]
 
     stretches.push(Stretch {
-      start: flight.progress_at(part.span.start),
-      end: flight.progress_at(part.span.end),
-      status: part.status,
-      airport: part.airport.map(index => NamedAirport { index, name: airports[index].name }),
-      equal_time_point: at > 0 and briefer.is_equal_time_point(parts[at - 1], part),
-      longest: part.airport.map(index => briefer.longest(index, part.span)),
-      window: briefer.window(part),
+      start: flight.progress_at(segment.span.start),
+      end: flight.progress_at(segment.span.end),
+      status: segment.status,
+      airport: segment.airport.map(index => NamedAirport { index, name: airports[index].name }),
+      equal_time_point: at > 0 and briefer.is_equal_time_point(segments[at - 1], segment),
+      longest: segment.airport.map(index => briefer.longest(index, segment.span)),
+      window: briefer.window(segment),
     })
   }
 

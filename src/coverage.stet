@@ -12,10 +12,10 @@ import ./briefing
 import ./diversion { Diversion }
 import ./limits
 import ./nearest
-import ./parts
 import ./repeats
 import ./route { Leg, Route }
 import ./search { can_divert, gap_shortcuts_hold, is_found_covered, uncovered_spans }
+import ./segments
 import ./spans { Span, are_apart, covers }
 import ./sphere
 
@@ -33,7 +33,7 @@ pub type Limits = limits.Limits
 pub type RepeatedAirport = repeats.RepeatedAirport
 pub type RepeatKind = repeats.RepeatKind
 pub type Stretch = briefing.Stretch
-pub type Status = parts.Status
+pub type Status = segments.Status
 pub type NamedAirport = briefing.NamedAirport
 pub type DiversionLength = briefing.DiversionLength
 pub type Window = briefing.Window
@@ -133,20 +133,20 @@ pub fn brief(plan: Plan) -> Briefing fails RouteError | RepeatedAirport {
       end: plan.waypoints[plan.waypoints.size - 1].time,
     }
 
-    parts.fill(result.stretches.map(stretch => stretch.part()), whole)
+    segments.are_partition_of(result.stretches.map(stretch => stretch.segment()), whole)
       and are_apart(result.gaps.map(gap => gap.span()), whole)
   }
 
   claim if succeeds {
-    result.stretches.map(stretch => stretch.part())
-      == parts.divide(Route(plan.waypoints), plan.alternates(), plan.limits)
+    result.stretches.map(stretch => stretch.segment())
+      == segments.divide(Route(plan.waypoints), plan.alternates(), plan.limits)
   }
 
   claim if succeeds {
-    every part in result.stretches.map(stretch => stretch.part()) {
+    every segment in result.stretches.map(stretch => stretch.segment()) {
       every moment: Moment {
-        if part.span.has(moment) {
-          covers(result.gaps.map(gap => gap.span()), moment) == (part.status != :covered)
+        if segment.span.has(moment) {
+          covers(result.gaps.map(gap => gap.span()), moment) == (segment.status != :covered)
         }
       }
     }
@@ -154,12 +154,12 @@ pub fn brief(plan: Plan) -> Briefing fails RouteError | RepeatedAirport {
 
   flight = plan.checked_route()
   alternates = plan.alternates()
-  divided = parts.divide(flight, alternates, plan.limits)
+  divided = segments.divide(flight, alternates, plan.limits)
   stretches = briefing.describe(flight, plan.airports, alternates, plan.limits, divided)
 
   // Calling `find_gaps` would search every leg again, which is most of the work.
   Briefing {
-    gaps: gaps_along(flight, parts.uncovered_among(divided, flight.span)),
+    gaps: gaps_along(flight, segments.uncovered_among(divided, flight.span)),
     longest_covered: briefing.longest_covered(stretches),
     stretches,
   }

@@ -105,9 +105,9 @@ fn Diversion.reach_in(self, piece: Span) -> Span {
 pub inline fn Diversion.pieces_in_reach(self) -> List<Span> {
   claim result == @pieces().map(piece => @reach_in(piece))
 
-  var parts = @pieces()
-  for edit part in parts { part = @reach_in(part) }
-  parts
+  var pieces = @pieces()
+  for edit piece in pieces { piece = @reach_in(piece) }
+  pieces
 }
 
 // Returns the parts of one piece in reach from which the airport is open all through the margin.

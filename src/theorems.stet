@@ -32,10 +32,10 @@ pub proof fn uncovered_stretches_are_the_gaps(
 
   spec flight = Route(plan.waypoints)
   spec alternates = plan.alternates()
-  spec divided = parts.divide(flight, alternates, plan.limits)
-  prove divided[at] == stretch.part()
+  spec divided = segments.divide(flight, alternates, plan.limits)
+  prove divided[at] == stretch.segment()
   route.some_leg_has(flight.legs, moment)
-  parts.part_is_right(divided, flight, alternates, plan.limits, at, moment)
+  segments.segment_picks_nearest_usable(divided, flight, alternates, plan.limits, at, moment)
   prove is_found_covered(flight.legs, alternates, plan.limits, moment)
     == (stretch.status == :covered)
 }
@@ -50,7 +50,7 @@ spec fn is_nearest_usable(
   airport is some(index)
     and alternates.get(index) is some(chosen)
     and Diversion { leg, to: chosen, limits }.is_usable(moment)
-    and (not parts.nearest_shortcuts_hold(leg, alternates) or every other in alternates {
+    and (not segments.nearest_shortcuts_hold(leg, alternates) or every other in alternates {
       not (Diversion { leg, to: other, limits }.is_usable(moment)
         and nearest.is_nearer(leg, other.point, chosen.point, moment))
     })
@@ -79,9 +79,9 @@ pub proof fn covered_stretch_has_the_nearest_usable_airport(
 
   spec flight = Route(plan.waypoints)
   spec alternates = plan.alternates()
-  spec divided = parts.divide(flight, alternates, plan.limits)
-  prove divided[at] == stretch.part()
-  parts.part_is_right(divided, flight, alternates, plan.limits, at, moment)
+  spec divided = segments.divide(flight, alternates, plan.limits)
+  prove divided[at] == stretch.segment()
+  segments.segment_picks_nearest_usable(divided, flight, alternates, plan.limits, at, moment)
   search.found_just_when_usable(leg, alternates, plan.limits, moment)
 }
 

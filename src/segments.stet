@@ -1,4 +1,5 @@
-// Divides a flight into parts, in each of which the status and the airport stay the same.
+// Divides a flight into segments, in each of which the status and the airport stay the same. Each
+// becomes a stretch of the briefing once its places and figures are worked out.
 import json { Json }
 import random
 import ./airports { Alternate }
@@ -15,7 +16,7 @@ pub type Status = covered | closed | out_of_reach
 pub Status is Json
 
 // The airport is an index in the plan, and is none only if the plan has no airports.
-pub data Part { span: Span, status: Status, airport: Int? }
+pub data Segment { span: Span, status: Status, airport: Int? }
 
 // The airports that each status chooses from, during one leg.
 data Candidates { usable: Roster, in_reach: Roster, all: Roster }
@@ -107,7 +108,7 @@ pub spec fn nearest_shortcuts_hold(leg: Leg, alternates: [Alternate]) -> Bool {
 
 // Says that the status is `covered` just if some airport is found usable at the moment, and that
 // the airport is then one of those, with none of them nearer by over a micrometer.
-pub spec fn is_right(
+pub spec fn picks_nearest_usable(
   status: Status,
   airport: Int?,
   leg: Leg,
@@ -129,8 +130,8 @@ pub spec fn is_right(
     })
 }
 
-// Returns a part that begins the span. The next part may have the same status and airport.
-fn Candidates.first_part(edit self, leg: Leg, span: Span) -> Part {
+// Returns a segment that begins the span. The next segment may have the same status and airport.
+fn Candidates.first_segment(edit self, leg: Leg, span: Span) -> Segment {
   claim identical(@usable.candidates, old @usable.candidates)
   claim span.start == result.span.start and span.start < result.span.end <= span.end
   claim if result.status == :covered {
@@ -142,20 +143,20 @@ fn Candidates.first_part(edit self, leg: Leg, span: Span) -> Part {
 
   usable = nearest.choose(leg, edit @usable, span)
   if usable.airport is some(airport) {
-    return Part { span: usable.span, status: :covered, airport }
+    return Segment { span: usable.span, status: :covered, airport }
   }
 
   in_reach = nearest.choose(leg, edit @in_reach, usable.span)
   if in_reach.airport is some(airport) {
-    return Part { span: in_reach.span, status: :closed, airport }
+    return Segment { span: in_reach.span, status: :closed, airport }
   }
 
   beyond = nearest.choose(leg, edit @all, in_reach.span)
-  Part { span: beyond.span, status: :out_of_reach, airport: beyond.airport }
+  Segment { span: beyond.span, status: :out_of_reach, airport: beyond.airport }
 }
 
-proof fn nearest_usable_is_right(
-  part: Part,
+proof fn choice_picks_nearest_usable(
+  segment: Segment,
   usable: [Candidate],
   leg: Leg,
   alternates: [Alternate],
@@ -163,15 +164,15 @@ proof fn nearest_usable_is_right(
   moment: Moment,
 ) {
   require are_the_usable(usable, leg, alternates, limits),
-    part.span.has(moment),
+    segment.span.has(moment),
     leg.span.has(moment)
-  require if part.status == :covered {
-    part.airport is some(airport) and nearest.is_nearest(leg, usable, airport, part.span)
+  require if segment.status == :covered {
+    segment.airport is some(airport) and nearest.is_nearest(leg, usable, airport, segment.span)
   } else {
-    every each in usable { each.span.overlap(part.span).is_empty() }
+    every each in usable { each.span.overlap(segment.span).is_empty() }
   }
 
-  claim is_right(part.status, part.airport, leg, alternates, limits, moment)
+  claim picks_nearest_usable(segment.status, segment.airport, leg, alternates, limits, moment)
 
   prove if nearest_shortcuts_hold(leg, alternates) {
     nearest.nearest_shortcuts_hold_among(leg, usable)
@@ -182,61 +183,71 @@ proof fn nearest_usable_is_right(
   }
 }
 
-// Says that the parts are in order, that none is empty, and that they fill the span.
-pub spec fn fill(parts: [Part], whole: Span) -> Bool {
-  (every part in parts { whole.start <= part.span.start < part.span.end <= whole.end })
-    and (every later in 0..parts.size {
-      every earlier in 0..later { parts[earlier].span.end <= parts[later].span.start }
+// Says that the segments are in order, that none is empty, and that they fill the span.
+pub spec fn are_partition_of(segments: [Segment], whole: Span) -> Bool {
+  (every segment in segments {
+    whole.start <= segment.span.start < segment.span.end <= whole.end
+  })
+    and (every later in 0..segments.size {
+      every earlier in 0..later { segments[earlier].span.end <= segments[later].span.start }
     })
     and every moment: Moment {
       if whole.has(moment) {
-        any part in parts { part.span.has(moment) }
+        any segment in segments { segment.span.has(moment) }
       }
     }
 }
 
-fn Part.is_like(self, other: Part) -> Bool { @status == other.status and @airport == other.airport }
+fn Segment.is_like(self, other: Segment) -> Bool {
+  @status == other.status and @airport == other.airport
+}
 
-// Says that some part gives the moment this status and airport.
-pub spec fn says(parts: [Part], status: Status, airport: Int?, moment: Moment) -> Bool {
-  any part in parts {
-    part.status == status and part.airport == airport and part.span.has(moment)
+// Says that some segment gives the moment this status and airport.
+spec fn has_segment_with(
+  segments: [Segment],
+  status: Status,
+  airport: Int?,
+  moment: Moment,
+) -> Bool {
+  any segment in segments {
+    segment.status == status and segment.airport == airport and segment.span.has(moment)
   }
 }
 
-// Adds the part that comes next, as more of the last one if they're alike.
-fn join(edit parts: List<Part>, next: Part) {
+// Adds the segment that comes next, as more of the last one if they're alike.
+fn join(edit segments: List<Segment>, next: Segment) {
   claim every start: Moment {
     if start <= next.span.start < next.span.end
-        and fill(old parts, Span { start, end: next.span.start }) {
-      fill(parts, Span { start, end: next.span.end })
+        and are_partition_of(old segments, Span { start, end: next.span.start }) {
+      are_partition_of(segments, Span { start, end: next.span.end })
     }
   }
 
-  claim if not next.span.is_empty() and ends_at(old parts, next.span.start) {
+  claim if not next.span.is_empty() and ends_at(old segments, next.span.start) {
     every status: Status, airport: Int?, moment: Moment {
-      if says(parts, status, airport, moment) {
-        says(old parts, status, airport, moment)
+      if has_segment_with(segments, status, airport, moment) {
+        has_segment_with(old segments, status, airport, moment)
           or (next.status == status and next.airport == airport and next.span.has(moment))
       }
     }
   }
 
-  claim ends_at(parts, next.span.end)
+  claim ends_at(segments, next.span.end)
 
-  if edit parts.last() is some(last) and last.is_like(next) {
+  if edit segments.last() is some(last) and last.is_like(next) {
     last.span.end = next.span.end
   } else {
-    parts.push(next)
+    segments.push(next)
   }
 }
 
-spec fn ends_at(parts: [Part], end: Moment) -> Bool {
-  parts.size == 0 or parts[parts.size - 1].span.end == end
+spec fn ends_at(segments: [Segment], end: Moment) -> Bool {
+  segments.size == 0 or segments[segments.size - 1].span.end == end
 }
 
-pub spec fn are_right(
-  parts: [Part],
+// Says `picks_nearest_usable` of every moment of every segment.
+pub spec fn all_pick_nearest_usable(
+  segments: [Segment],
   flight: Route,
   alternates: [Alternate],
   limits: Limits,
@@ -244,58 +255,61 @@ pub spec fn are_right(
   opaque
   every leg in flight.legs {
     every status: Status, airport: Int?, moment: Moment {
-      if leg.span.has(moment) and says(parts, status, airport, moment) {
-        is_right(status, airport, leg, alternates, limits, moment)
+      if leg.span.has(moment) and has_segment_with(segments, status, airport, moment) {
+        picks_nearest_usable(status, airport, leg, alternates, limits, moment)
       }
     }
   }
 }
 
-pub proof fn part_is_right(
-  parts: [Part],
+pub proof fn segment_picks_nearest_usable(
+  segments: [Segment],
   flight: Route,
   alternates: [Alternate],
   limits: Limits,
   at: Int,
   moment: Moment,
 ) {
-  require are_right(parts, flight, alternates, limits),
-    0 <= at < parts.size,
-    parts[at].span.has(moment)
+  require all_pick_nearest_usable(segments, flight, alternates, limits),
+    0 <= at < segments.size,
+    segments[at].span.has(moment)
 
-  spec part = parts[at]
+  spec segment = segments[at]
   claim every leg in flight.legs {
     if leg.span.has(moment) {
-      is_right(part.status, part.airport, leg, alternates, limits, moment)
+      picks_nearest_usable(segment.status, segment.airport, leg, alternates, limits, moment)
     }
   }
 }
 
-// Returns the parts in flight order, each as long as it can be.
-pub fn divide(flight: Route, alternates: [Alternate], limits: Limits) -> List<Part> {
-  claim fill(result, flight.span) and are_right(result, flight, alternates, limits)
+// Returns the segments in flight order, each as long as it can be.
+pub fn divide(flight: Route, alternates: [Alternate], limits: Limits) -> List<Segment> {
+  claim are_partition_of(result, flight.span)
+    and all_pick_nearest_usable(result, flight, alternates, limits)
 
-  var parts = List<Part>(), start = flight.span.start
+  var segments = List<Segment>(), start = flight.span.start
   for at, leg in flight.legs {
-    // The parts so far fill the legs before this one, and are right.
+    // The segments so far fill the legs before this one, and each picks the nearest usable airport.
     invariant start == if at == 0 { flight.span.start } else { flight.legs[at - 1].span.end }
-    invariant fill(parts, Span { start: flight.span.start, end: start }) and ends_at(parts, start)
-    invariant are_right(parts, flight, alternates, limits)
+    invariant are_partition_of(segments, Span { start: flight.span.start, end: start })
+      and ends_at(segments, start)
+    invariant all_pick_nearest_usable(segments, flight, alternates, limits)
 
     var candidates = Candidates(leg, alternates, limits)
     while start < leg.span.end {
       invariant leg.span.start <= start <= leg.span.end
-      invariant fill(parts, Span { start: flight.span.start, end: start }) and ends_at(parts, start)
-      invariant are_right(parts, flight, alternates, limits)
+      invariant are_partition_of(segments, Span { start: flight.span.start, end: start })
+        and ends_at(segments, start)
+      invariant all_pick_nearest_usable(segments, flight, alternates, limits)
 
-      next = candidates.first_part(leg, Span { start, end: leg.span.end })
+      next = candidates.first_segment(leg, Span { start, end: leg.span.end })
       prove every moment: Moment {
         if next.span.has(moment) {
-          is_right(next.status, next.airport, leg, alternates, limits, moment)
+          picks_nearest_usable(next.status, next.airport, leg, alternates, limits, moment)
         }
       } by {
         if next.span.has(moment) {
-          nearest_usable_is_right(
+          choice_picks_nearest_usable(
             next, candidates.usable.candidates, leg, alternates, limits, moment,
           )
         }
@@ -306,23 +320,23 @@ pub fn divide(flight: Route, alternates: [Alternate], limits: Limits) -> List<Pa
       }
 
       start = next.span.end
-      join(edit parts, next)
+      join(edit segments, next)
     }
   }
 
-  parts
+  segments
 }
 
-// Returns the spans that no covered part has, each as long as it can be.
-pub fn uncovered_among(parts: [Part], whole: Span) -> List<Span> {
+// Returns the spans that no covered segment has, each as long as it can be.
+pub fn uncovered_among(segments: [Segment], whole: Span) -> List<Span> {
   claim are_apart(result, whole)
-  claim if fill(parts, whole) {
-    every part in parts {
+  claim if are_partition_of(segments, whole) {
+    every segment in segments {
       every moment: Moment {
-        if part.span.has(moment) { covers(result, moment) == (part.status != :covered) }
+        if segment.span.has(moment) { covers(result, moment) == (segment.status != :covered) }
       }
     }
   }
 
-  whole.without(parts.filter(part => part.status == :covered).map(part => part.span))
+  whole.without(segments.filter(segment => segment.status == :covered).map(segment => segment.span))
 }
