@@ -161,8 +161,8 @@ spec fn is_place_at(leg: Leg, moment: Moment, place: Point) -> Bool {
 }
 
 // Returns the choice at the start of the span, and a first part of the span in which it stands. The
-// next choice may be the same. This is slow if each candidate takes over sooner than the one
-// before.
+// next choice may be the same. This would be slow if each candidate took over sooner than the one
+// before, which is why a Roster shuffles them.
 pub fn choose(leg: Leg, edit roster: Roster, span: Span) -> Choice {
   require leg.span.start <= span.start < span.end <= leg.span.end
 

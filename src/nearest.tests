@@ -22,7 +22,7 @@ fn candidate(
 }
 
 // Returns each change of the choice along `eastbound`, with its time since takeoff.
-fn changes(candidates: [Candidate]) -> List<(Int?, Duration)> {
+fn changes_among(candidates: [Candidate]) -> List<(Int?, Duration)> {
   leg = eastbound()
   var found = List<(Int?, Duration)>(), rest = copy leg.span, roster = Roster(candidates)
   while not rest.is_empty() {
@@ -32,6 +32,17 @@ fn changes(candidates: [Candidate]) -> List<(Int?, Duration)> {
     }
 
     rest.start = choice.span.end
+  }
+
+  found
+}
+
+// Returns those changes, and expects the same in each order of up to three candidates.
+fn changes(candidates: [Candidate]) -> List<(Int?, Duration)> {
+  found = changes_among(candidates)
+  for at in 0..candidates.size {
+    rotated = candidates[at..] + candidates[..at]
+    expect changes_among(rotated) == found and changes_among(rotated.reversed()) == found
   }
 
   found
@@ -51,7 +62,7 @@ test "an airport is chosen only while it's a candidate, even for a microsecond" 
 test "a tie is measured from the nearest, and not from one airport to the next" {
   ahead = List.filled_by(3, at => candidate(at, 0.0, 30.0 - F64(at) * 0.7 * micrometer))
   expect changes(ahead[..2]) == [(0, 0h)]
-  expect changes(each(ahead, ahead.reversed())) == [(1, 0h)]
+  expect changes(ahead) == [(1, 0h)]
 
   // The third is never chosen, but it decides between the others.
   briefly = Candidate { ..ahead[2], span: Span { start: takeoff + 30m, end: takeoff + 1h } }

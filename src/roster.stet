@@ -2,9 +2,10 @@
 // or any more. An airport is listed again each time that it reopens, so the list may be very long,
 // with few of its entries present at once.
 //
-// The list isn't sorted by time, since choosing relies on its being shuffled. It's cut into batches
-// instead, and the batches are grouped in nested runs of 1, 2, 4 and so on, as in a Fenwick tree.
-// When a search finds nobody in a run, it notes how long that lasts, and later ones skip the run.
+// The list is shuffled, so it can't be sorted by time. It's cut into batches instead, and the
+// batches are grouped in nested runs of 1, 2, 4 and so on, as in a Fenwick tree. When a search
+// finds nobody in a run, it notes how long that lasts, and later ones skip the run.
+import random
 import ./spans { Span }
 import ./sphere { Point }
 
@@ -15,6 +16,11 @@ const batch_size = 16
 
 // Adding to a Moment stops at the last one that there is.
 const end_of_time = Moment.epoch() + Duration.from_seconds(Int.max_value())
+
+// Says that the airport may be chosen at this moment.
+pub spec fn offers(candidates: [Candidate], airport: Int, moment: Moment) -> Bool {
+  any each in candidates { each.airport == airport and each.span.has(moment) }
+}
 
 // Says that none of the candidates at these positions may be chosen during the span.
 pub spec fn are_absent(candidates: [Candidate], from: Int, to: Int, span: Span) -> Bool {
@@ -32,9 +38,19 @@ pub type Roster {
     are_absent(@candidates, batch * batch_size, end_of_run(batch) * batch_size, span)
   }
 
+// The candidates are shuffled, since a plan may well list its airports back along the route, which
+// is the slowest order for `nearest.choose`. The seed is fixed, so that a plan has only one answer.
 pub fn Roster.new(take candidates: List<Candidate>) -> Roster {
-  claim identical(result.candidates, old candidates)
+  claim every each in result.candidates {
+    any original in old candidates { identical(original, each) }
+  }
 
+  claim every airport: Int, moment: Moment {
+    offers(result.candidates, airport, moment) == offers(old candidates, airport, moment)
+  }
+
+  var rng = random.new(0)
+  rng.shuffle(edit candidates)
   unknown = Span { start: end_of_time, end: end_of_time }
   Roster { quiet: List.filled(candidates.size.ceil_div(batch_size), unknown), candidates }
 }

@@ -22,8 +22,9 @@ fn Roster.positions_to_see(edit self, span: Span) -> List<Int> {
 
 test "just the batches with somebody present are seen, whatever was asked before" (seed: u32) {
   var rng = random.new(seed)
-  spans = List.filled_by(rng.below(200), _ => span(rng.below(300), rng.between(1, 4)))
-  var roster = roster_of(spans)
+  var roster =
+    roster_of(List.filled_by(rng.below(200), _ => span(rng.below(300), rng.between(1, 4))))
+  spans = roster.candidates.map(each => each.span)
   for _ in 0..30 {
     asked = span(rng.below(300), rng.between(1, 4))
     expect roster.positions_to_see(asked) == List.filled_by(spans.size, at => at).filter(at => {

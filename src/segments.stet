@@ -1,12 +1,11 @@
 // Divides a flight into segments, in each of which the status and the airport stay the same. Each
 // becomes a stretch of the briefing once its places and figures are worked out.
 import json { Json }
-import random
 import ./airports { Alternate }
 import ./diversion { Diversion }
 import ./limits { Limits }
-import ./nearest { nearest_shortcuts_hold_for, is_nearer }
-import ./roster { Candidate, Roster }
+import ./nearest { is_nearer, nearest_shortcuts_hold_for }
+import ./roster { Candidate, Roster, offers }
 import ./route { Leg, Route }
 import ./search { is_found_usable }
 import ./spans { Span, are_apart, covers }
@@ -19,11 +18,7 @@ pub Status is Json
 pub data Segment { span: Span, status: Status, airport: Int? }
 
 // The airports that each status chooses from, during one leg.
-data Candidates { usable: Roster, in_reach: Roster, all: Roster }
-
-spec fn offers(candidates: [Candidate], airport: Int, moment: Moment) -> Bool {
-  any each in candidates { each.airport == airport and each.span.has(moment) }
-}
+data Rosters { usable: Roster, in_reach: Roster, all: Roster }
 
 // Says that the candidates are these airports, each just when it's found usable during the leg.
 spec fn are_the_usable(
@@ -58,7 +53,7 @@ fn candidates_in(whole: Candidate, take spans: List<Span>) -> List<Candidate> {
 
 // The usable spans are the very ones that gaps are found from, so the two agree even where rounding
 // decides.
-fn Candidates.new(leg: Leg, alternates: [Alternate], limits: Limits) -> Candidates {
+fn Rosters.new(leg: Leg, alternates: [Alternate], limits: Limits) -> Rosters {
   claim are_the_usable(result.usable.candidates, leg, alternates, limits)
 
   cap = search.nearby(leg, limits)
@@ -76,27 +71,7 @@ fn Candidates.new(leg: Leg, alternates: [Alternate], limits: Limits) -> Candidat
     in_reach += candidates_in(whole, pieces)
   }
 
-  Candidates {
-    usable: Roster(shuffled(usable)),
-    in_reach: Roster(shuffled(in_reach)),
-    all: Roster(shuffled(all)),
-  }
-}
-
-// A plan may well list its airports in the order that's slowest to choose from, which is back along
-// the route.
-fn shuffled(take candidates: List<Candidate>) -> List<Candidate> {
-  claim every each in result {
-    any original in old candidates { identical(original, each) }
-  }
-
-  claim every airport: Int, moment: Moment {
-    offers(result, airport, moment) == offers(old candidates, airport, moment)
-  }
-
-  var rng = random.new(0)
-  rng.shuffle(edit candidates)
-  candidates
+  Rosters { usable: Roster(usable), in_reach: Roster(in_reach), all: Roster(all) }
 }
 
 // Says that the turn and lead shortcuts hold for every pair of airports.
@@ -131,7 +106,7 @@ pub spec fn picks_nearest_usable(
 }
 
 // Returns a segment that begins the span. The next segment may have the same status and airport.
-fn Candidates.first_segment(edit self, leg: Leg, span: Span) -> Segment {
+fn Rosters.first_segment(edit self, leg: Leg, span: Span) -> Segment {
   claim identical(@usable.candidates, old @usable.candidates)
   claim span.start == result.span.start and span.start < result.span.end <= span.end
   claim if result.status == :covered {
@@ -295,14 +270,14 @@ pub fn divide(flight: Route, alternates: [Alternate], limits: Limits) -> List<Se
       and ends_at(segments, start)
     invariant all_pick_nearest_usable(segments, flight, alternates, limits)
 
-    var candidates = Candidates(leg, alternates, limits)
+    var rosters = Rosters(leg, alternates, limits)
     while start < leg.span.end {
       invariant leg.span.start <= start <= leg.span.end
       invariant are_partition_of(segments, Span { start: flight.span.start, end: start })
         and ends_at(segments, start)
       invariant all_pick_nearest_usable(segments, flight, alternates, limits)
 
-      next = candidates.first_segment(leg, Span { start, end: leg.span.end })
+      next = rosters.first_segment(leg, Span { start, end: leg.span.end })
       prove every moment: Moment {
         if next.span.has(moment) {
           picks_nearest_usable(next.status, next.airport, leg, alternates, limits, moment)
@@ -310,7 +285,7 @@ pub fn divide(flight: Route, alternates: [Alternate], limits: Limits) -> List<Se
       } by {
         if next.span.has(moment) {
           choice_picks_nearest_usable(
-            next, candidates.usable.candidates, leg, alternates, limits, moment,
+            next, rosters.usable.candidates, leg, alternates, limits, moment,
           )
         }
       }
