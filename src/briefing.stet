@@ -47,8 +47,11 @@ fn Briefer.diversions(self, airport: Int, span: Span) -> List<Diversion> {
 }
 
 fn Briefer.longest(self, airport: Int, span: Span) -> DiversionLength {
-  nm = @diversions(airport, span).flat_map(each => each.extreme_distances(span)).max()
-    else panic("a segment has a moment of the flight")
+  distances = @diversions(airport, span).flat_map(each => each.extreme_distances(span))
+
+  // None is a NaN, but with plain `max`, `stet add` would warn the library's users that one might
+  // be.
+  nm = distances.max_by(each => each) else panic("a segment has a moment of the flight")
   DiversionLength { nm, minutes: nm / @limits.speed_knots * 60.0 }
 }
 

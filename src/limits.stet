@@ -20,9 +20,12 @@ internal fn Limits.margin(self) -> Duration { @margin_minutes * 1m }
 // nanometers, from deciding otherwise.
 const tolerance_nm = 1e-6 / 1852.0
 
-// The farthest that an airport can be and meet both limits.
+// The farthest that an airport can be and meet both limits. Neither distance can be a NaN, but with
+// plain `min`, `stet add` would warn the library's users that one might.
 internal fn Limits.reach_nm(self) -> F64 {
-  min(@max_distance_nm + tolerance_nm, @speed_knots * (@max_minutes / 60.0) + tolerance_nm)
+  by_distance = @max_distance_nm + tolerance_nm
+  by_time = @speed_knots * (@max_minutes / 60.0) + tolerance_nm
+  by_distance.min_ignoring_nan(by_time)
 }
 
 pub spec fn Limits.only_widens_margin_of(self, before: Limits) -> Bool {

@@ -5,7 +5,8 @@ set -eu
 project=$(cd "$(dirname "$0")/.." && pwd)
 stet new caller tool empty
 cd caller
-stet add "$project/src" planning/coverage
+stet add "$project/src" planning/coverage > added 2>&1 || { cat added; exit 1; }
+if grep NaN added; then exit 1; fi
 
 # Prints the first or the second program in README.md.
 readme_example() {
