@@ -1,6 +1,8 @@
-import json
 import ./coverage { Plan, Waypoint }
-import ./fixtures { airport, checked_briefing, closed, reaching, takeoff, waypoint }
+import ./fixtures {
+  airport, checked_briefing, closed, crossing, destination, origin, pacific, pacific_limits,
+  reaching, takeoff, waypoint,
+}
 
 // The time since `zero`, to the nearest millisecond.
 fn clock(moment: Moment, zero: Moment) -> Text {
@@ -21,19 +23,12 @@ fn row(stretch: Stretch, zero: Moment) -> Text {
   text
 }
 
-const usual = Limits { speed_knots: 400.0, max_distance_nm: 900.0, max_minutes: 180.0 }
-const crossing: List<Waypoint> = [waypoint(0h, 0.0, 170.0), waypoint(2h, 0.0, -170.0)]
-const origin: Airport = airport(0.0, 170.0)
-const destination: Airport = airport(0.0, -170.0)
-
-fn rows(waypoints: [Waypoint], airports: [Airport], limits: Limits = usual) -> List<Text> {
+fn rows(waypoints: [Waypoint], airports: [Airport], limits: Limits = pacific_limits) -> List<Text> {
   checked_briefing(Plan { limits, waypoints, airports }).stretches.map(each => row(each, takeoff))
 }
 
-const pacific: Str = embed "../examples/pacific.json"
-
 test "the example has seven stretches, which say why each gap is there" {
-  plan = json.decode<Plan>(pacific)
+  plan = coverage.read_plan(pacific)
   midnight = plan.waypoints[0].time - 10h
   found = checked_briefing(plan)
   expect found.stretches.map(stretch => row(stretch, midnight)) == [
@@ -70,19 +65,19 @@ test "a change of airport that a closure delays isn't an equal-time point" {
     "covered 0 00:00:00.000 801.350 120.203 00:00:00.000 03:20:17.007",
     "covered 1 01:20:04.855 399.461 59.919 02:00:00.000 02:20:00.000",
   ]
-  found = checked_briefing(Plan { limits: usual, waypoints: crossing, airports })
+  found = checked_briefing(Plan { limits: pacific_limits, waypoints: crossing, airports })
   expect found.stretches[1].window is some(open) and 1us <= takeoff + 140m - open.latest <= 2us
 }
 
 test "a margin widens each window, and leaves the diversions as long as they were" {
-  expect rows(crossing, [origin, destination], Limits { ..usual, margin_minutes: 30 }) == [
+  expect rows(crossing, [origin, destination], Limits { ..pacific_limits, margin_minutes: 30 }) == [
     "covered 0 00:00:00.000 600.405 90.061 23:30:00.000 03:00:03.649",
     "covered 1 01:00:00.000 ETP 600.405 90.061 01:30:00.000 03:00:03.649",
   ]
 }
 
 test "with a margin, a closure makes a gap just when it meets the window" {
-  limits = Limits { ..usual, margin_minutes: 30 }
+  limits = Limits { ..pacific_limits, margin_minutes: 30 }
   waypoints = [waypoint(0h, 0.0, 170.0), waypoint(4h, 0.0, 170.0)]
   expect checked_briefing(Plan { limits, waypoints, airports: [origin] }).stretches[0].window
     == Window { earliest: takeoff - 30m, latest: takeoff + 270m - 1us }
@@ -149,7 +144,7 @@ test "one gap may have two reasons, each with its own stretch" {
   airports = [airport(0.0, 170.0, [closed(75m, 10h)])]
   expect rows(crossing, airports)[1..]
     == ["closed 0 00:29:59.271 900.000 135.000", "out_of_reach 0 01:29:56.354 1200.811 180.122"]
-  [gap] = checked_briefing(Plan { limits: usual, waypoints: crossing, airports }).gaps
+  [gap] = checked_briefing(Plan { limits: pacific_limits, waypoints: crossing, airports }).gaps
     else panic("expected one gap")
   expect clock(gap.start.time, takeoff) == "00:29:59.271" and gap.end.time == takeoff + 2h
 }
@@ -164,6 +159,9 @@ test "a nearer airport that reopens during a hold takes over, with no equal-time
 
 test "with no airports, the flight is one stretch with no figures" {
   expect rows(crossing, []) == ["out_of_reach 00:00:00.000"]
-  expect checked_briefing(Plan { limits: usual, waypoints: crossing, airports: [] }).longest_covered
-    is none
+  expect checked_briefing(Plan {
+    limits: pacific_limits,
+    waypoints: crossing,
+    airports: [],
+  }).longest_covered is none
 }

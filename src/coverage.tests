@@ -1,13 +1,11 @@
 import random
-import ./fixtures { airport, closed, degree_nm, is_at, made_distinct, reaching, takeoff, waypoint }
+import ./fixtures {
+  GapTimes, airport, closed, crossing, degree_nm, destination, eastbound, gap_times, is_at,
+  made_distinct, meter_degrees, origin, pacific_limits, reaching, takeoff, waypoint,
+}
 
-// East along the equator from 0 to 20 degrees, at a degree every 6 minutes.
-const eastbound: List<Waypoint> = [waypoint(0h, 0.0, 0.0), waypoint(2h, 0.0, 20.0)]
-
-// Returns each gap's start and end, as times since takeoff.
-fn gaps(waypoints: [Waypoint], airports: [Airport], limits: Limits) -> List<(Duration, Duration)> {
-  find_gaps(Plan { limits, waypoints, airports })
-    .map(gap => (gap.start.time - takeoff, gap.end.time - takeoff))
+fn gaps(waypoints: [Waypoint], airports: [Airport], limits: Limits) -> List<GapTimes> {
+  gap_times(Plan { limits, waypoints, airports })
 }
 
 test "a gap runs from just past one airport's limit to the next one's" {
@@ -65,8 +63,8 @@ test "a reach of more than half the Earth leaves a gap only on the far side" {
 
 test "a short gap is found however near it is to either end of a leg" {
   // The airport is out of reach only within 3.5 microseconds of when it's opposite the aircraft.
-  margin = each(10us, 1ms, 1s, 1m)
-  middle = each(margin, 2h - margin)
+  from_end = each(10us, 1ms, 1s, 1m)
+  middle = each(from_end, 2h - from_end)
   opposite = airport(0.0, middle.float_seconds() / 360.0 - 180.0)
   expect gaps(eastbound, [opposite], reaching(180.0 - 3.5e-6 / 360.0))
     == [(middle - 3us, middle + 4us)]
@@ -96,11 +94,9 @@ test "a gap late in a long route has its own places and distances" {
 }
 
 test "the antimeridian neither hides a gap nor cuts it in two" {
-  airports = [airport(0.0, 170.0), airport(0.0, -170.0)]
-  first = waypoint(0h, 0.0, 170.0)
-  last = waypoint(2h, 0.0, -170.0)
-  by_way_of_it = [first, waypoint(1h, 0.0, each(180.0, -180.0)), last]
-  expect gaps([first, last], airports, reaching(7.0)) == [(42m + 1us, 78m)]
+  airports = [origin, destination]
+  by_way_of_it = [crossing[0], waypoint(1h, 0.0, each(180.0, -180.0)), crossing[1]]
+  expect gaps(crossing, airports, reaching(7.0)) == [(42m + 1us, 78m)]
   expect gaps(by_way_of_it, airports, reaching(7.0)) == [(42m + 1us, 78m)]
 }
 
@@ -153,10 +149,9 @@ test "an ocean that's crossed in a microsecond is refused, and not reported as c
 // lies between two microseconds.
 test "over 10 meters out of reach are found to within 10, whatever the leg's times" (seed: u32) {
   var rng = random.new(seed)
-  meter = 1.0 / 1852.0 / degree_nm  // Lengths here are in degrees along the equator.
-  length = 60.0 * 0.1.pow(5.0 * rng.float())
+  length = 60.0 * 0.1.pow(5.0 * rng.float())  // Lengths here are in degrees along the equator.
   micros = rng.between(1, 1 << each(0..36))
-  width = 10.01 * meter + (length - 20.0 * meter) * 0.1.pow(7.0 * rng.float())
+  width = 10.01 * meter_degrees + (length - 20.0 * meter_degrees) * 0.1.pow(7.0 * rng.float())
   start = (length - width) * rng.float()
   end = start + width
   reach = max(start, length - end)
@@ -167,13 +162,13 @@ test "over 10 meters out of reach are found to within 10, whatever the leg's tim
   }
 
   found = find_gaps(plan) catch :too_fast(_) {
-    expect length / F64(micros) > 10.0 * meter
+    expect length / F64(micros) > 10.0 * meter_degrees
     return
   }
 
   expect found.size == 1
-  expect found[0].start.position.lon.is_near(start, 10.001 * meter)
-  expect found[0].end.position.lon.is_near(end, 10.001 * meter)
+  expect found[0].start.position.lon.is_near(start, 10.001 * meter_degrees)
+  expect found[0].end.position.lon.is_near(end, 10.001 * meter_degrees)
 }
 
 test "a closure starts a gap mid-leg, before the airport has closed" {
@@ -243,9 +238,9 @@ test "another airport covers for one that's closed, as far as it reaches" {
 }
 
 // Returns the gaps in a hold of four hours over the only airport.
-fn gaps_overhead(closures: [Closure], margin_minutes: MarginMinutes) -> List<(Duration, Duration)> {
+fn gaps_overhead(closures: [Closure], margin_minutes: MarginMinutes) -> List<GapTimes> {
   hold = [waypoint(0h, 0.0, 170.0), waypoint(4h, 0.0, 170.0)]
-  limits = Limits { speed_knots: 400.0, max_distance_nm: 900.0, max_minutes: 180.0, margin_minutes }
+  limits = Limits { ..pacific_limits, margin_minutes }
   gaps(hold, [airport(0.0, 170.0, closures)], limits)
 }
 
@@ -276,15 +271,8 @@ test "the margin is kept around the arrival, and not around the moment of divert
 }
 
 test "the margin doesn't count toward the time limit" {
-  route = [waypoint(0h, 0.0, 170.0), waypoint(2h, 0.0, -170.0)]
-  limits = Limits {
-    speed_knots: 400.0,
-    max_distance_nm: 900.0,
-    max_minutes: 91.0,
-    margin_minutes: 1440,
-  }
-
-  expect gaps(route, [airport(0.0, 170.0), airport(0.0, -170.0)], limits) == []
+  limits = Limits { ..pacific_limits, max_minutes: 91.0, margin_minutes: 1440 }
+  expect gaps(crossing, [origin, destination], limits) == []
 }
 
 test "a margin that runs past the first or the last time there is still meets a closure" {

@@ -1,13 +1,11 @@
 // Tests the cut shortcut directly, since the proofs take it on trust. A misplaced cut shows in the
 // gaps only if a limit or a closure falls just beside it, but here it shows for any airport.
 import random
-import ./fixtures { anywhere, moments_in, moves_one_way, reaching, waypoint }
-import ./route { Route }
+import ./fixtures { anywhere, moments_in, moves_one_way, random_leg, reaching }
 
 test "between two cuts, the distance and the arrival each move only one way" (seed: u32) {
   var rng = random.new(seed)
-  (from, to) = (anywhere(edit rng), anywhere(edit rng))
-  leg = Route([waypoint(0h, from.lat, from.lon), waypoint(10h, to.lat, to.lon)]).legs[0]
+  leg = random_leg(edit rng)
   ratio = each(0.01, 0.3, 0.7, 0.99, 1.0, 1.5)
   limits = Limits { ..reaching(180.0), speed_knots: leg.speed_knots() * ratio }
   alternate = Alternate { point: anywhere(edit rng).point(), closures: [] }

@@ -4,14 +4,18 @@
 import math { tau }
 import random
 import ./coverage { Airport, Closure, Limits, Plan, Position, Waypoint, find_gaps }
-import ./fixtures { airport, closed, degree_nm, reaching, takeoff, waypoint }
+import ./fixtures {
+  GapTimes, airport, closed, gap_times, micrometer_degrees, no_gap_shrinks, reaching, waypoint,
+}
 
-// These are all in degrees of a great circle.
-const micrometer = 1e-6 / 1852.0 / degree_nm
+// How far a diversion flies in a microsecond. Like each length here, it's in degrees.
 const microsecond_of_diversion = 5.0 / 3600e6
 
 // README.md promises that rounding decides nothing farther than this from a tolerance's edge.
-const rounding = 0.025 * micrometer
+const rounding = 0.025 * micrometer_degrees
+
+// The same, in microseconds of arrival.
+const leeway = rounding / microsecond_of_diversion
 
 fn rotated(a: F64, b: F64, angle: F64) -> (F64, F64) {
   (a * angle.cos() - b * angle.sin(), a * angle.sin() + b * angle.cos())
@@ -35,42 +39,35 @@ fn tilted_plan(seed: u32, waypoints: [Waypoint], airports: [Airport], limits: Li
   }
 }
 
-// Returns each gap's start and end, as times since takeoff.
-fn tilted_gaps(
-  seed: u32,
-  waypoints: [Waypoint],
-  only: Airport,
-  limits: Limits,
-) -> List<(Duration, Duration)> {
-  plan = tilted_plan(seed, waypoints, [only], limits)
-  find_gaps(plan).map(gap => (gap.start.time - takeoff, gap.end.time - takeoff))
+fn tilted_gaps(seed: u32, waypoints: [Waypoint], only: Airport, limits: Limits) -> List<GapTimes> {
+  gap_times(tilted_plan(seed, waypoints, [only], limits))
 }
 
 // Each of these divides two hours into whole microseconds.
 type LegCount = Int where 1 <= it <= 12 and 7200 % it == 0
 
 // From 0 to 10 degrees east in two hours, which is just the diversion speed.
-fn eastbound(legs: LegCount) -> List<Waypoint> {
+fn slow_route(legs: LegCount) -> List<Waypoint> {
   List.filled_by(legs + 1, at => waypoint(2h / legs * at, 0.0, 10.0 * F64(at) / F64(legs)))
 }
 
 // Only a limit of a quarter of the globe is a great circle, which a leg can follow.
 test "a route along a limit is all covered or all one gap" (seed: u32, legs: LegCount) {
-  within = each(-micrometer, 0.0, micrometer - rounding)
+  within = each(-micrometer_degrees, 0.0, micrometer_degrees - rounding)
   pole = airport(90.0, 0.0)
-  expect tilted_gaps(seed, eastbound(legs), pole, reaching(90.0 - within)) == []
-  expect tilted_gaps(seed, eastbound(legs), pole, reaching(90.0 - micrometer - rounding))
+  expect tilted_gaps(seed, slow_route(legs), pole, reaching(90.0 - within)) == []
+  expect tilted_gaps(seed, slow_route(legs), pole, reaching(90.0 - micrometer_degrees - rounding))
     == [(0h, 2h)]
 }
 
 test "rounding decides no more than that on a leg of 9,000 nm" (seed: u32) {
   route = [waypoint(0h, 0.0, 0.0), waypoint(30h, 0.0, 150.0)]
   pole = airport(90.0, 0.0)
-  expect tilted_gaps(seed, route, pole, reaching(90.0 - micrometer + rounding)) == []
-  expect tilted_gaps(seed, route, pole, reaching(90.0 - micrometer - rounding)) == [(0h, 30h)]
+  expect tilted_gaps(seed, route, pole, reaching(90.0 - micrometer_degrees + rounding)) == []
+  expect tilted_gaps(seed, route, pole, reaching(90.0 - micrometer_degrees - rounding))
+    == [(0h, 30h)]
 
-  margin = rounding / microsecond_of_diversion
-  on_time = airport(0.0, 160.0 + (margin - 0.5) * microsecond_of_diversion, [closed(32h, 33h)])
+  on_time = airport(0.0, 160.0 + (leeway - 0.5) * microsecond_of_diversion, [closed(32h, 33h)])
   expect tilted_gaps(seed, route, on_time, reaching(180.0)) == [(0h, 30h)]
 }
 
@@ -80,30 +77,29 @@ test "a route that creeps along a nearer limit is all covered or all one gap" (s
   route = List.filled_by(9, at => waypoint(at * 15m, 83.0, F64(at) * hair))
   pole = airport(90.0, 0.0)
   expect tilted_gaps(seed, route, pole, reaching(7.0)) == []
-  expect tilted_gaps(seed, route, pole, reaching(7.0 - micrometer + rounding)) == []
-  expect tilted_gaps(seed, route, pole, reaching(7.0 - micrometer - rounding)) == [(0h, 2h)]
+  expect tilted_gaps(seed, route, pole, reaching(7.0 - micrometer_degrees + rounding)) == []
+  expect tilted_gaps(seed, route, pole, reaching(7.0 - micrometer_degrees - rounding)) == [(0h, 2h)]
 }
 
 test "a route that grazes a limit is covered once, for an instant" (seed: u32, legs: LegCount) {
   abeam = airport(7.0, 5.0)
   [before, after] =
-    tilted_gaps(seed, eastbound(legs), abeam, reaching(7.0)) else panic("expected two gaps")
+    tilted_gaps(seed, slow_route(legs), abeam, reaching(7.0)) else panic("expected two gaps")
   expect before.0 == 0h and 1h - 9ms < before.1 < 1h - 7ms
   expect after.1 == 2h and 1h + 7ms < after.0 < 1h + 9ms
-  expect tilted_gaps(seed, eastbound(legs), abeam, reaching(7.0 - micrometer - rounding))
+  expect tilted_gaps(seed, slow_route(legs), abeam, reaching(7.0 - micrometer_degrees - rounding))
     == [(0h, 2h)]
 }
 
-// Every diversion from `eastbound` gets to this airport `late` microseconds after 4 hours.
+// Every diversion from `slow_route` gets to this airport `late` microseconds after 4 hours.
 fn ahead(late: F64, closures: [Closure]) -> Airport {
   airport(0.0, 20.0 + late * microsecond_of_diversion, closures)
 }
 
 test "arrivals on a closure's edge are all covered or all one gap" (seed: u32, legs: LegCount) {
-  margin = rounding / microsecond_of_diversion
-  on_time = each(-0.5 + margin, 0.0, 0.5 - margin)
-  early = -0.5 - margin
-  route = eastbound(legs)
+  on_time = each(-0.5 + leeway, 0.0, 0.5 - leeway)
+  early = -0.5 - leeway
+  route = slow_route(legs)
   limits = reaching(30.0)
   expect tilted_gaps(seed, route, ahead(on_time, [closed(4h, 5h)]), limits) == [(0h, 2h)]
   expect tilted_gaps(seed, route, ahead(on_time, [closed(3h, 4h)]), limits) == []
@@ -112,10 +108,9 @@ test "arrivals on a closure's edge are all covered or all one gap" (seed: u32, l
 }
 
 test "arrivals on a margin's edge are all covered or all one gap" (seed: u32, legs: LegCount) {
-  leeway = rounding / microsecond_of_diversion
   on_time = each(-0.5 + leeway, 0.0, 0.5 - leeway)
   early = -0.5 - leeway
-  route = eastbound(legs)
+  route = slow_route(legs)
   limits = Limits { ..reaching(30.0), margin_minutes: 30 }
   (later, earlier) = (closed(270m, 5h), closed(3h, 210m))
   expect tilted_gaps(seed, route, ahead(on_time, [later]), limits) == [(0h, 2h)]
@@ -127,12 +122,12 @@ test "arrivals on a margin's edge are all covered or all one gap" (seed: u32, le
 test "a gap on a closure's edge ends where the aircraft passes over" (seed: u32, legs: LegCount) {
   // Every diversion arrives at 84 minutes until the airport is overhead, and later after that.
   below = airport(0.0, 7.0, [closed(84m, 84m + 1us)])
-  expect tilted_gaps(seed, eastbound(legs), below, reaching(30.0)) == [(0h, 84m + 1us)]
+  expect tilted_gaps(seed, slow_route(legs), below, reaching(30.0)) == [(0h, 84m + 1us)]
 }
 
 test "arrivals that really weave across a closure's edge make a gap each time" (seed: u32) {
   // Waypoints are in turn a second late and a second early, as rounded times might be.
-  var route = eastbound(4)
+  var route = slow_route(4)
   for at in 0..route.size {
     route[at].time += if at % 2 == 0 { 1s } else { -1s }
   }
@@ -146,17 +141,21 @@ test "arrivals that really weave across a closure's edge make a gap each time" (
 // one waypoint inside and the next outside. So the stretch may be shown as several gaps, but that
 // mustn't spread to the rest of the flight.
 
-// Two hours of `eastbound`, between an hour's leg from the north and an hour's leg to the south.
+// Two hours of `slow_route`, between an hour's leg from the north and an hour's leg to the south.
 fn with_lead_in_and_out(legs: LegCount) -> List<Waypoint> {
-  [waypoint(-1h, 9.0, 0.0)] + eastbound(legs) + [waypoint(3h, -9.0, 10.0)]
+  [waypoint(-1h, 9.0, 0.0)] + slow_route(legs) + [waypoint(3h, -9.0, 10.0)]
 }
 
 test "on the edge of a limit's tolerance, only that stretch is in doubt" (
   seed: u32,
   legs: LegCount,
 ) {
-  found =
-    tilted_gaps(seed, with_lead_in_and_out(legs), airport(90.0, 0.0), reaching(90.0 - micrometer))
+  found = tilted_gaps(
+    seed,
+    with_lead_in_and_out(legs),
+    airport(90.0, 0.0),
+    reaching(90.0 - micrometer_degrees),
+  )
   [first, ..] = found else panic("the last leg is a gap")
   last = found[found.size - 1]
   expect first.0 >= 0h and last.0 <= 2h + 1us and last.1 == 3h
@@ -168,7 +167,7 @@ test "with arrivals half a microsecond from a closure, only that stretch is in d
   legs: LegCount,
 ) {
   // Arrivals from the first leg are earlier than 4 hours, and those from the last are later.
-  route = [waypoint(-1h, 0.0, -1.0)] + eastbound(legs) + [waypoint(3h, 0.0, 11.0)]
+  route = [waypoint(-1h, 0.0, -1.0)] + slow_route(legs) + [waypoint(3h, 0.0, 11.0)]
   found = tilted_gaps(seed, route, ahead(-0.5, [closed(4h, 9h)]), reaching(30.0))
   [first, ..] = found else panic("the last leg is a gap")
   last = found[found.size - 1]
@@ -178,17 +177,17 @@ test "with arrivals half a microsecond from a closure, only that stretch is in d
 
 test "closures that touch leave no opening, wherever arrivals fall" (seed: u32, legs: LegCount) {
   both = ahead(each(-0.5, 0.0, 0.5), [closed(3h, 4h), closed(4h, 4h + 1us), closed(4h + 1us, 5h)])
-  expect tilted_gaps(seed, eastbound(legs), both, reaching(30.0)) == [(0h, 2h)]
+  expect tilted_gaps(seed, slow_route(legs), both, reaching(30.0)) == [(0h, 2h)]
 }
 
 test "a closure never shortens a gap, even where rounding decides" (seed: u32, legs: LegCount) {
   closures = [closed(3h, 4h), closed(4h, 4h + 1us), closed(4h, 5h), closed(6h, 7h)]
   (first, added) = (closures[each(0..3)], closures[each(0..4)])
-  route = eastbound(legs)
+  route = slow_route(legs)
   before = tilted_gaps(seed, route, ahead(-0.5, [first]), reaching(30.0))
   after =
     tilted_gaps(seed, route, ahead(-0.5, each([first, added], [added, first])), reaching(30.0))
-  expect before.all(gap => after.any(wider => wider.0 <= gap.0 and gap.1 <= wider.1))
+  expect no_gap_shrinks(before, after)
 }
 
 test "a larger margin never shortens a gap, even where rounding decides" (
@@ -198,12 +197,10 @@ test "a larger margin never shortens a gap, even where rounding decides" (
   // Rounding decides at a margin of 30 for the first two, and with no margin for the third.
   only = ahead(-0.5, [each(closed(270m, 5h), closed(3h, 210m), closed(4h, 4h + 1us))])
   found = [0, 1, 29, 30, 31].map(margin_minutes => {
-    tilted_gaps(seed, eastbound(legs), only, Limits { ..reaching(30.0), margin_minutes })
+    tilted_gaps(seed, slow_route(legs), only, Limits { ..reaching(30.0), margin_minutes })
   })
 
-  for at, after in found[1..] {
-    expect found[at].all(gap => after.any(wider => wider.0 <= gap.0 and gap.1 <= wider.1))
-  }
+  for at, after in found[1..] { expect no_gap_shrinks(found[at], after) }
 }
 
 test "a closure outside the windows makes no gap, even where rounding decides" (
@@ -213,11 +210,11 @@ test "a closure outside the windows makes no gap, even where rounding decides" (
   // The second airport is nearer, and takes over twice, so stretches end in the middle of legs.
   airports = [ahead(-0.5, []), airport(0.0, 0.0, [closed(20m, 100m), closed(130m, 9h)])]
   limits = Limits { ..reaching(30.0), margin_minutes: each(0, 5) }
-  plan = tilted_plan(seed, eastbound(legs), airports, limits)
+  plan = tilted_plan(seed, slow_route(legs), airports, limits)
   expect find_gaps(fixtures.closed_outside_windows(plan)) == []
 }
 
-// Returns each stretch's airport. Along `eastbound`, the second airport is nearer by `lead`
+// Returns each stretch's airport. Along `slow_route`, the second airport is nearer by `lead`
 // degrees.
 fn tilted_choices(
   seed: u32,
@@ -237,12 +234,14 @@ test "a route that stays in a tie, or just out of one, is one stretch of any sta
 ) {
   limits = reaching(each(30.0, 1.0))
   closures = [closed(0h, each(1h, 9h))]
-  expect tilted_choices(seed, eastbound(legs), micrometer - rounding, limits, closures) == [0]
-  expect tilted_choices(seed, eastbound(legs), micrometer + rounding, limits, closures) == [1]
+  expect tilted_choices(seed, slow_route(legs), micrometer_degrees - rounding, limits, closures)
+    == [0]
+  expect tilted_choices(seed, slow_route(legs), micrometer_degrees + rounding, limits, closures)
+    == [1]
 }
 
 test "on the edge of a tie, only that stretch is in doubt" (seed: u32, legs: LegCount) {
-  found = tilted_choices(seed, with_lead_in_and_out(legs), micrometer, reaching(30.0), [])
+  found = tilted_choices(seed, with_lead_in_and_out(legs), micrometer_degrees, reaching(30.0), [])
   expect found.first() == 0 and found.last() == 0
 
   // The choice may change at each waypoint, at each leg's turn, and once on either side of that.

@@ -3,7 +3,7 @@ import random
 import ./airports { Airport, Closure }
 import ./coverage { Briefing, Gap, Plan }
 import ./limits { Limits, Positive }
-import ./route { Waypoint }
+import ./route { Leg, Route, Waypoint }
 import ./spans { Span }
 import ./sphere { Latitude, Longitude, Position }
 
@@ -19,6 +19,25 @@ pub fn is_at(position: Position, lat: F64, lon: F64) -> Bool {
 
 // The length of a degree of a great circle.
 pub const degree_nm = 6_371_008.8 / 1852.0 * 3.141592653589793 / 180.0
+
+pub const micrometer_nm = 1e-6 / 1852.0
+pub const micrometer_degrees = micrometer_nm / degree_nm
+pub const meter_degrees = 1.0 / 1852.0 / degree_nm
+
+// The example's JSON, in which Midway is airports[2].
+pub const pacific: Str = embed "../examples/pacific.json"
+
+pub const pacific_limits = Limits { speed_knots: 400.0, max_distance_nm: 900.0, max_minutes: 180.0 }
+
+// East along the equator from 0 to 20 degrees, at a degree every 6 minutes.
+pub const eastbound: List<Waypoint> = [waypoint(0h, 0.0, 0.0), waypoint(2h, 0.0, 20.0)]
+
+// As far and as fast as `eastbound`, with the antimeridian halfway.
+pub const crossing: List<Waypoint> = [waypoint(0h, 0.0, 170.0), waypoint(2h, 0.0, -170.0)]
+
+// The airports at the two ends of `crossing`.
+pub const origin: Airport = airport(0.0, 170.0)
+pub const destination: Airport = airport(0.0, -170.0)
 
 pub fn airport(lat: Latitude, lon: Longitude, closures: [Closure] = []) -> Airport {
   Airport { name: "{lat}, {lon}", position: Position { lat, lon }, closures }
@@ -52,6 +71,11 @@ pub fn anywhere(edit rng: random.Rng) -> Position {
   Position { lat: (rng.float() * 2.0 - 1.0).asin().to_degrees(), lon: rng.float() * 360.0 - 180.0 }
 }
 
+pub fn random_leg(edit rng: random.Rng) -> Leg {
+  (from, to) = (anywhere(edit rng), anywhere(edit rng))
+  Route([waypoint(0h, from.lat, from.lon), waypoint(10h, to.lat, to.lon)]).legs[0]
+}
+
 // Returns moments across the span, in order. They crowd toward its ends, where the cuts are.
 pub fn moments_in(span: Span) -> List<Moment> {
   length = span.end - 1us - span.start
@@ -64,6 +88,18 @@ pub fn moments_in(span: Span) -> List<Moment> {
 pub fn moves_one_way(values: [F64], rounding: F64) -> Bool {
   steps = List.filled_by(values.size - 1, at => values[at + 1] - values[at])
   steps.all(step => step >= -rounding) or steps.all(step => step <= rounding)
+}
+
+// A gap's start and end, as times since takeoff.
+pub type GapTimes = (Duration, Duration)
+
+pub fn gap_times(plan: Plan) -> List<GapTimes> {
+  coverage.find_gaps(plan).map(gap => (gap.start.time - takeoff, gap.end.time - takeoff))
+}
+
+// Says that each gap from before a change lies within one from after it.
+pub fn no_gap_shrinks(before: [GapTimes], after: [GapTimes]) -> Bool {
+  before.all(gap => after.any(wider => wider.0 <= gap.0 and gap.1 <= wider.1))
 }
 
 // Briefs a plan, and expects that its stretches fill the flight, that no two in a row could be one,

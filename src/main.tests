@@ -3,7 +3,7 @@ import json
 import random
 import server/scenarios { CommandResult, run_command, start_command }
 import ./coverage { Airport, Briefing, Closure, Gap, Latitude, Limits, Longitude, Plan, Position }
-import ./fixtures { airport, closed, waypoint }
+import ./fixtures { airport, closed, crossing, pacific, pacific_limits, waypoint }
 
 // East along the equator and over the antimeridian. The airport is 12 minutes away for each degree
 // flown, so its closure blocks the diversions from 30 minutes to 50, which is from 5 degrees to 8⅓.
@@ -66,7 +66,7 @@ test "the JSON holds the library's gaps exactly" with scenarios {
     result = run_command("--json plan.json")
     expect result.exit_code == 1
     expect json.parse(result.stdout).at("gaps").decode<List<Gap>>()
-      == coverage.find_gaps(json.decode<Plan>(plan))
+      == coverage.find_gaps(coverage.read_plan(plan))
   })
 }
 
@@ -184,8 +184,6 @@ test "a leg that's too fast to judge is refused" with scenarios {
   with_tool(() => expect_refusal("12:00:00Z", "10:00:00.001Z", message))
 }
 
-const pacific: Str = embed "../examples/pacific.json"
-
 fn named(name: Str, lat: Latitude, lon: Longitude) -> Airport {
   Airport { name, position: Position { lat, lon } }
 }
@@ -196,7 +194,7 @@ fn evening_closure() -> Closure {
 
 // The example, in which Midway is airports[2], with this as airports[4].
 fn pacific_and(added: Airport) -> Text {
-  example = json.decode<Plan>(pacific)
+  example = coverage.read_plan(pacific)
   json.encode(Plan { ..example, airports: example.airports + [added] })
 }
 
@@ -228,7 +226,7 @@ test "a repeated name is refused, and so is a repeated position" with scenarios 
 }
 
 test "a closure that's added to the airport's own entry leaves both gaps" with scenarios {
-  var example = json.decode<Plan>(pacific)
+  var example = coverage.read_plan(pacific)
   example.airports[2].closures.push(evening_closure())
   with_tool(() => {
     result = run_command("", input: json.encode(example))
@@ -254,7 +252,7 @@ test "a nearby entry with another name is another airport" with scenarios {
 
 // Runs the example's limits and waypoints with only these airports.
 fn run_with(airports: [Airport]) -> CommandResult {
-  run_command("", input: json.encode(Plan { ..json.decode<Plan>(pacific), airports }))
+  run_command("", input: json.encode(Plan { ..coverage.read_plan(pacific), airports }))
 }
 
 test "one position that's written in two ways is refused, but not the two poles" with scenarios {
@@ -286,7 +284,7 @@ test "the first repeat is named, with the earliest entry that it repeats" with s
 }
 
 test "waypoints that aren't a route are reported before a repeat" with scenarios {
-  var example = Plan { ..json.decode<Plan>(pacific), airports: two_repeats }
+  var example = Plan { ..coverage.read_plan(pacific), airports: two_repeats }
   example.waypoints.truncate(1)
   with_tool(() => {
     expect run_command("", input: json.encode(example))
@@ -315,7 +313,7 @@ test "a margin starts the example's second gap sooner, and leaves the first" wit
     expect result.exit_code == 1
     [first, second] =
       json.parse(result.stdout).at("gaps").decode<List<Gap>>() else panic("expected two gaps")
-    expect first == coverage.find_gaps(json.decode<Plan>(pacific))[0]
+    expect first == coverage.find_gaps(coverage.read_plan(pacific))[0]
     expect "{(second.start.time + 500us).round_down(1ms)}" == "2027-01-06T{start}Z"
     expect "{(second.end.time + 500us).round_down(1ms)}" == "2027-01-06T14:52:31.395Z"
   })
@@ -340,8 +338,8 @@ test "a margin that isn't a whole number from 0 to 1440 is refused" with scenari
 }
 
 test "a plan with no margin is written without the field" {
-  expect not json.encode(json.decode<Plan>(pacific)).contains("margin_minutes")
-  expect json.encode(json.decode<Plan>(pacific_with_margin("15"))).contains(`"margin_minutes":15`)
+  expect not json.encode(coverage.read_plan(pacific)).contains("margin_minutes")
+  expect json.encode(coverage.read_plan(pacific_with_margin("15"))).contains(`"margin_minutes":15`)
 }
 
 test "a file that can't be read is refused" with scenarios {
@@ -414,13 +412,13 @@ test "a line break in a name adds no line, and the JSON has the name as given" w
       == pacific_briefing.replace("Narita", `Nar\nita`)
     result = run_command("--briefing --json", input: broken)
     found = json.decode_strict<Briefing>(result.stdout)
-    expect result.exit_code == 1 and found == coverage.brief(json.decode<Plan>(broken))
+    expect result.exit_code == 1 and found == coverage.brief(coverage.read_plan(broken))
     expect found.stretches[0].airport?.name == "Nar\nita"
   })
 }
 
 test "a briefing with no airports has nulls, and no longest covered diversion" with scenarios {
-  input = json.encode(Plan { ..json.decode<Plan>(plan), airports: [] })
+  input = json.encode(Plan { ..coverage.read_plan(plan), airports: [] })
   with_tool(() => {
     result = run_command("--briefing --json", input: input)
     expect result.exit_code == 1
@@ -523,8 +521,8 @@ test "the help names every option, and an option can't be abbreviated" with scen
 
 test "each stretch of a gap gives its own reason" with scenarios {
   input = json.encode(Plan {
-    limits: coverage.read_plan(pacific).limits,
-    waypoints: [waypoint(0h, 0.0, 170.0), waypoint(2h, 0.0, -170.0)],
+    limits: pacific_limits,
+    waypoints: crossing,
     airports: [Airport { ..airport(0.0, 170.0, [closed(75m, 10h)]), name: "A" }],
   })
 
@@ -537,8 +535,8 @@ test "each stretch of a gap gives its own reason" with scenarios {
 
 test "minutes that are too many for a number are shown as Infinity" with scenarios {
   input = json.encode(Plan {
-    limits: Limits { ..coverage.read_plan(pacific).limits, speed_knots: 5e-324 },
-    waypoints: [waypoint(0h, 0.0, 170.0), waypoint(2h, 0.0, -170.0)],
+    limits: Limits { ..pacific_limits, speed_knots: 5e-324 },
+    waypoints: crossing,
     airports: [airport(0.0, 0.0)],
   })
 
@@ -552,7 +550,7 @@ test "minutes that are too many for a number are shown as Infinity" with scenari
 
 test "a window stops at the last time there is" with scenarios {
   input = json.encode(Plan {
-    limits: Limits { speed_knots: 1e-9, max_distance_nm: 900.0, max_minutes: 1e18 },
+    limits: Limits { ..pacific_limits, speed_knots: 1e-9, max_minutes: 1e18 },
     waypoints: [waypoint(0h, 0.0, 170.0), waypoint(1h, 0.0, 170.0)],
     airports: [airport(0.0, 171.0)],
   })

@@ -6,7 +6,9 @@ import ./coverage {
   Airport, Closure, Gap, Limits, MarginMinutes, Plan, Position, Status, Stretch, Waypoint,
   find_gaps,
 }
-import ./fixtures { checked_briefing, made_distinct, takeoff }
+import ./fixtures {
+  checked_briefing, gap_times, made_distinct, micrometer_nm, no_gap_shrinks, takeoff,
+}
 
 const radius_nm = 3440.069546436285
 
@@ -305,7 +307,7 @@ test "turning the globe, to put the antimeridian anywhere on the route, changes 
 
 test "adding a closure never removes or shortens a gap" (scene: Scene, seed: u32, choice: u32) {
   var plan = random_plan(scene, each(Style.all), seed), rng = random.new(choice)
-  before = find_gaps(plan)
+  before = gap_times(plan)
 
   step = (landing(plan) - takeoff) / 1000 + 1us
   from = takeoff + step * rng.between(-200, 1500)
@@ -313,23 +315,16 @@ test "adding a closure never removes or shortens a gap" (scene: Scene, seed: u32
   edit closures = plan.airports[rng.below(plan.airports.size)].closures
   closures.insert(rng.below(closures.size + 1), closure)
 
-  after = find_gaps(plan)
-  for gap in before {
-    expect after.any(wider => wider.start.time <= gap.start.time and gap.end.time <= wider.end.time)
-  }
+  expect no_gap_shrinks(before, gap_times(plan))
 }
 
 test "a larger margin never removes or shortens a gap" (scene: Scene, seed: u32, choice: u32) {
   var rng = random.new(choice)
   plan = random_plan(scene, each(Style.all), seed)
   margin = plan.limits.margin_minutes
-  after = find_gaps(with_margin(plan, each(margin + 1, rng.between(margin, 1440))))
-  for gap in find_gaps(plan) {
-    expect after.any(wider => wider.start.time <= gap.start.time and gap.end.time <= wider.end.time)
-  }
+  after = gap_times(with_margin(plan, each(margin + 1, rng.between(margin, 1440))))
+  expect no_gap_shrinks(gap_times(plan), after)
 }
-
-const micrometer_nm = 1e-6 / 1852.0
 
 fn distance_nm(plan: Plan, index: Int, moment: Moment) -> F64 {
   angle_apart(position_at(plan.waypoints, moment), plan.airports[index].position) * radius_nm

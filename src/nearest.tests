@@ -1,14 +1,11 @@
 import random
-import ./fixtures { anywhere, degree_nm, moments_in, moves_one_way, takeoff, waypoint }
+import ./fixtures {
+  anywhere, eastbound, micrometer_degrees, moments_in, moves_one_way, random_leg, takeoff,
+}
 import ./route { Route }
 import ./sphere { Position }
 
-const micrometer = 1e-6 / 1852.0 / degree_nm  // In degrees.
-
-// East along the equator from 0 to 20 degrees, at a degree every 6 minutes.
-fn eastbound() -> Leg {
-  Route([waypoint(0h, 0.0, 0.0), waypoint(2h, 0.0, 20.0)]).legs[0]
-}
+fn eastbound_leg() -> Leg { Route(eastbound).legs[0] }
 
 fn candidate(
   airport: Int,
@@ -23,7 +20,7 @@ fn candidate(
 
 // Returns each change of the choice along `eastbound`, with its time since takeoff.
 fn changes_among(candidates: [Candidate]) -> List<(Int?, Duration)> {
-  leg = eastbound()
+  leg = eastbound_leg()
   var found = List<(Int?, Duration)>(), rest = copy leg.span, roster = Roster(candidates)
   while not rest.is_empty() {
     choice = choose(leg, edit roster, rest)
@@ -60,7 +57,7 @@ test "an airport is chosen only while it's a candidate, even for a microsecond" 
 }
 
 test "a tie is measured from the nearest, and not from one airport to the next" {
-  ahead = List.filled_by(3, at => candidate(at, 0.0, 30.0 - F64(at) * 0.7 * micrometer))
+  ahead = List.filled_by(3, at => candidate(at, 0.0, 30.0 - F64(at) * 0.7 * micrometer_degrees))
   expect changes(ahead[..2]) == [(0, 0h)]
   expect changes(ahead) == [(1, 0h)]
 
@@ -72,16 +69,11 @@ test "a tie is measured from the nearest, and not from one airport to the next" 
 test "an airport that's tied at both ends of a leg is chosen where it's nearer by over a tie" {
   found = changes([
     candidate(0, 1.0, 10.0),
-    candidate(1, each(1.0, -1.0) * (1.0 - 2.0 * micrometer), 10.0),
+    candidate(1, each(1.0, -1.0) * (1.0 - 2.0 * micrometer_degrees), 10.0),
   ])
 
   // It gains a micrometer from twice as far as the airports are aside, or 1.73 degrees before them.
   expect found.map(((airport, time)) => (airport, time / 1m)) == [(0, 0), (1, 49), (0, 70)]
-}
-
-fn random_leg(edit rng: random.Rng) -> Leg {
-  (from, to) = (anywhere(edit rng), anywhere(edit rng))
-  Route([waypoint(0h, from.lat, from.lon), waypoint(10h, to.lat, to.lon)]).legs[0]
 }
 
 // Returns a point that's from a quarter of the globe away down to under a micrometer.
@@ -98,7 +90,7 @@ fn random_pair(edit rng: random.Rng, leg: Leg) -> (Point, Point) {
 // This is the turn shortcut, which the proofs take on trust.
 test "on each side of its turn, the difference of two distances moves only one way" (seed: u32) {
   var rng = random.new(seed)
-  leg = each(random_leg(edit rng), eastbound())
+  leg = each(random_leg(edit rng), eastbound_leg())
   (a, b) = random_pair(edit rng, leg)
   for piece in leg.span.cut_at([turning_time(leg, a, b)]) {
     meters = moments_in(piece).map(at => (leg.distance_nm(at, a) - leg.distance_nm(at, b)) * 1852.0)

@@ -1,6 +1,6 @@
 import time
 import ./coverage { Plan, Position, Window }
-import ./fixtures { airport, reaching, takeoff, waypoint }
+import ./fixtures { crossing, destination, origin, reaching, takeoff }
 
 fn point(after: Duration, lat: F64, lon: F64, flown_nm: F64) -> RoutePoint {
   RoutePoint { time: takeoff + after, position: Position { lat, lon }, flown_nm }
@@ -111,11 +111,7 @@ fn arrivals_in(line: Str) -> Window {
 }
 
 test "a window's line is enough to tell the arrivals, whatever the margin" (margin: MarginMinutes) {
-  var plan = Plan {
-    limits: reaching(30.0),
-    waypoints: [waypoint(0h, 0.0, 170.0), waypoint(2h, 0.0, -170.0)],
-    airports: [airport(0.0, 170.0), airport(0.0, -170.0)],
-  }
+  var plan = Plan { limits: reaching(30.0), waypoints: crossing, airports: [origin, destination] }
 
   arrivals = coverage.brief(plan).stretches.filter_map(stretch => stretch.window)
   plan.limits.margin_minutes = margin

@@ -1,4 +1,4 @@
-import ./fixtures { degree_nm, is_at, takeoff, waypoint }
+import ./fixtures { degree_nm, is_at, meter_degrees, takeoff, waypoint }
 
 test "each leg is flown at its own steady speed" {
   route = Route([waypoint(0h, 0.0, 0.0), waypoint(1h, 0.0, 10.0), waypoint(5h, 20.0, 10.0)])
@@ -44,16 +44,14 @@ test "a route that can't be flown is refused" {
 }
 
 test "a leg is refused within a meter of opposite ends, and no farther" {
-  meter = 1.0 / 1852.0 / degree_nm
   first = waypoint(0h, 10.0, 20.0)
-  expect Route([first, waypoint(20h, -10.0 + 0.99 * meter, -160.0)]) fails :opposite_ends(1)
-  expect Route([first, waypoint(20h, -10.0 + 1.01 * meter, -160.0)]) succeeds
+  expect Route([first, waypoint(20h, -10.0 + 0.99 * meter_degrees, -160.0)]) fails :opposite_ends(1)
+  expect Route([first, waypoint(20h, -10.0 + 1.01 * meter_degrees, -160.0)]) succeeds
 }
 
 test "a leg is refused over 10 meters a microsecond, and no slower" {
-  meter = 1.0 / 1852.0 / degree_nm
   micros = each(1, 2, 1_000_000)
-  fastest = 10.0 * meter * F64(micros)
+  fastest = 10.0 * meter_degrees * F64(micros)
   lead_in = [waypoint(-1h, 5.0, 0.0), waypoint(0h, 0.0, 0.0)]
   expect Route(lead_in + [waypoint(micros * 1us, 0.0, 1.0001 * fastest)]) fails :too_fast(2)
   expect Route(lead_in + [waypoint(micros * 1us, 0.0, 0.9999 * fastest)]) succeeds

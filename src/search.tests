@@ -1,11 +1,10 @@
 // Tests the skip shortcut directly, since the proofs take it on trust.
 import random
-import ./fixtures { anywhere, moments_in, waypoint }
+import ./fixtures { anywhere, moments_in, random_leg }
 
 test "an airport that's just in reach from any moment of a leg isn't skipped" (seed: u32) {
   var rng = random.new(seed)
-  (from, to) = (anywhere(edit rng), anywhere(edit rng))
-  leg = Route([waypoint(0h, from.lat, from.lon), waypoint(10h, to.lat, to.lon)]).legs[0]
+  leg = random_leg(edit rng)
 
   // The hardest ones are straight ahead of the leg, or straight behind it.
   beyond = each(1e-9, 1e-3, rng.float())
