@@ -338,3 +338,10 @@ test "any plan at all gives gaps in order, or is refused for a reason" (sample: 
   expect found.all(gap => gap.duration() > 0s and gap.length_nm().is_finite())
   expect fixtures.checked_briefing(plan).gaps == found
 }
+
+test "a plan with no margin is written without the field" {
+  var plan = read_plan(fixtures.pacific)
+  expect not json.encode(plan).contains("margin_minutes")
+  plan.limits.margin_minutes = 15
+  expect json.encode(plan).contains(`"margin_minutes":15`)
+}
