@@ -36,6 +36,9 @@ fn answer(options: Options) -> Answer {
   Answer { output, has_gaps: not gaps.is_empty() }
 }
 
+// A log line would put the whole message in quotes, as it does any text. `unquoted_line` leaves
+// them off, and still escapes a line break or a control character that came from the plan or its
+// path.
 fn report_error(exit_code: u8, message: Str) -> u8 {
   io.report(exit_code, "diversion: {system.unquoted_line(message)}")
 }
