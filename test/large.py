@@ -5,19 +5,11 @@ import math
 import os
 import random
 import subprocess
-from datetime import datetime, timedelta, timezone
+from datetime import datetime
+
+from plans import at, place
 
 LEGS, DISTANT_AIRPORTS, CLOSURES = 10_000, 40_000, 10_000
-TAKEOFF = datetime(2027, 1, 6, tzinfo=timezone.utc)
-
-
-def at(seconds):
-    return (TAKEOFF + timedelta(seconds=seconds)).isoformat()
-
-
-def place(lat, lon):
-    return {"lat": lat, "lon": (lon + 180) % 360 - 180}
-
 
 # The route follows the equator from 130 east to 130 west, at a degree every 400 seconds.
 waypoints = [{"time": at(4 * i), "position": place(0, 130 + i / 100)} for i in range(LEGS + 1)]

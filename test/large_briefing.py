@@ -3,19 +3,11 @@
 import json
 import os
 import subprocess
-from datetime import datetime, timedelta, timezone
+from datetime import datetime
+
+from plans import TAKEOFF, at, place
 
 LEGS, AIRPORTS = 300, 5_000
-TAKEOFF = datetime(2027, 1, 6, tzinfo=timezone.utc)
-
-
-def at(seconds):
-    return (TAKEOFF + timedelta(seconds=seconds)).isoformat()
-
-
-def place(lat, lon):
-    return {"lat": lat, "lon": (lon + 180) % 360 - 180}
-
 
 # The route follows the equator from 130 east to 130 west, and passes an airport every 9 seconds.
 # They're listed from the far end, which is the order that would be slowest to search.

@@ -6,19 +6,12 @@ import os
 import random
 import resource
 import subprocess
-from datetime import datetime, timedelta, timezone
+from datetime import datetime, timedelta
 
-TAKEOFF = datetime(2027, 1, 6, tzinfo=timezone.utc)
+from plans import at, place
+
 LIMITS = {"speed_knots": 400, "max_distance_nm": 900, "max_minutes": 180}
 FLIGHT_SECONDS, MOST_SECONDS = 6 * 3600, 10
-
-
-def at(seconds):
-    return (TAKEOFF + timedelta(seconds=seconds)).isoformat()
-
-
-def place(lat, lon):
-    return {"lat": lat, "lon": lon}
 
 
 def limit_time():
