@@ -112,7 +112,7 @@ pub proof fn closures_never_shorten_a_gap(before: Plan, after: Plan, moment: Mom
 }
 
 // `after` has the same airports, each with at least the closures that it had.
-proof fn closures_never_help(
+internal proof fn closures_never_help(
   leg: Leg,
   before: [Alternate],
   after: [Alternate],
@@ -150,7 +150,7 @@ pub proof fn larger_margin_never_shortens_a_gap(before: Plan, after: Plan, momen
   }
 }
 
-proof fn larger_margin_never_helps(
+internal proof fn larger_margin_never_helps(
   leg: Leg,
   alternates: [Alternate],
   before: Limits,
