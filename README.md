@@ -1,15 +1,22 @@
 # Oceanic diversion coverage checker
 
-A Stet library, with a small command, that finds every stretch of a flight where no airport is both
-within the diversion limits and open when the diverted aircraft would get there. It can also brief
-the whole flight: where to divert, and why each gap is there.
+On a long ocean flight, an aircraft has to stay within reach of an airport that it could divert to in
+an emergency. This program lets a flight planner check that. You give it a route with its times, the
+airports with their closures, and your limits on a diversion. It finds every **gap**, which is a
+stretch of the flight where no airport is usable. An airport is **usable** if it's within both limits,
+and is open when the diverted aircraft would get there.
 
-## The command
+It can also brief the whole flight, by saying where to divert and why each gap is there. It's a Stet
+library, with a small command that drives it.
+
+## Checking a flight
+
+In this folder, build the command and run it on the example, a flight from Narita to Honolulu:
 
     stet build
     tmp/main examples/pacific.json
 
-prints
+The command prints this:
 
     2 gaps in diversion coverage
 
@@ -27,18 +34,31 @@ The first gap is out of every airport's reach. The second is there because Midwa
 there are no gaps, 1 if there are some, 2 if the plan is refused, and 3 if the report couldn't be
 written.
 
+## Warnings
+
+Each of these can hide a gap, and the program won't tell you.
+- **A mistyped time is answered as given.** A leg's speed isn't checked for being believable, since a
+  zone that's wrong by an hour gives one that an airliner could have.
+- **Entries that differ in both name and position are two airports, however close.** So "Midway" and
+  a "PMDY" a meter away aren't refused, and each covers for the other's closures.
+- **Any reader but `coverage.read_plan`, such as `json.decode`, may silently drop a closure or the
+  margin.** This concerns only programs that call the library, since the command uses that reader.
+- **The search takes shortcuts that are only tested.** They aren't proved, and the program doesn't
+  check them as it runs. [They're listed below.](#the-shortcuts)
+
+## Writing a plan
+
 A plan is JSON, as in [examples/pacific.json](examples/pacific.json):
 
 | Field | What it holds |
 |-|-|
-| `limits` | `speed_knots`, the ground speed of a diversion, and `max_distance_nm` and `max_minutes`. All are above 0. Optionally `margin_minutes`, a whole number from 0 to 1440. |
-| `waypoints` | Two or more, each with a `time` and a `position`. Each is later than the one before. |
+| `limits` | It has `speed_knots`, the ground speed of a diversion, and `max_distance_nm` and `max_minutes`. All are above 0. It may have `margin_minutes`, a whole number from 0 to 1440. |
+| `waypoints` | There are two or more, each with a `time` and a `position`. Each is later than the one before. |
 | `airports` | Each has a `name`, a `position`, and optionally `closures`, each with `from` and `until`. |
 
 A position has `lat` (-90 to 90) and `lon` (-180 to 180), in degrees north and east. A time is
-RFC 3339, with its zone. **A mistyped time is answered as given, and can hide a gap.** A leg's speed
-isn't checked for being believable, since a zone that's wrong by an hour gives one that an airliner
-could have.
+RFC 3339, with its zone, as in `2027-01-06T10:00:00Z`. An airport is closed at exactly `from`, and open
+at exactly `until`.
 
 With a **margin**, an airport counts as open only if it's open at every moment from that many minutes
 before the arrival to that many after it, both included. That goes for every closure, even one that's
@@ -50,13 +70,11 @@ name or the same position, whatever their closures are and however far they are 
 - Names are the same if they match without the spaces at either end, ignoring the case of A to Z.
 - Positions are the same if their latitudes are equal and so are their longitudes. 180 and -180 are
   one longitude, 0 and -0 are one number, and at a pole the longitude doesn't matter.
-- **Entries that differ in both name and position are two airports, however close.** So "Midway" and
-  a "PMDY" a meter away aren't refused, and each covers for the other's closures.
 
 The message names the first entry that repeats an earlier one, the earliest entry that it repeats,
 and what those two share. Anything else that's wrong with the plan is reported first.
 
-### A briefing
+## Briefing a flight
 
 With `--briefing`, the report goes on to divide the whole flight into stretches, and ends with the
 longest diversion of any covered one. These are from [the example's](examples/pacific-briefing.txt):
@@ -82,8 +100,8 @@ longest diversion of any covered one. These are from [the example's](examples/pa
 With a margin of 30, the text says "closed within 30 minutes of arrival" for "closed on arrival", and
 "arrival window, including the 30-minute margin" for "arrival window".
 
-Of those within a micrometer of the nearest, the first in the plan wins. A stretch lasts while its
-status and airport stay the same, and includes its start but not its end.
+If airports tie for the nearest, the first in the plan wins. A stretch lasts while its status and
+airport stay the same, and includes its start but not its end.
 - It starts at an **equal-time point** if the airport changes, and both airports are usable at that
   microsecond and the one before.
 - Its **longest diversion** is the greatest distance to its airport from any of its moments.
@@ -96,7 +114,7 @@ With `--json` too, the report has `gaps`, `stretches` and `longest_covered`. A s
 `minutes`) and `window` (`earliest` and `latest`). Whatever doesn't apply is null. The JSON has each
 name as given, and the text shows its control characters escaped.
 
-## The library
+## Calling the library
 
 In your own project, run `stet add DIR/src planning/coverage`, where DIR is this project's folder.
 The library uses no files, clock or network.
@@ -119,9 +137,8 @@ fn main() -> u8 {
 ```
 
 It's the command's own reader, so it reads the same plans, and its `ReadError` says what's wrong and
-where in the same words. **Any other reader, such as `json.decode`, may silently drop a closure or the
-margin,** and so hide a gap. A bad route or a repeated airport is read, and is refused when you ask for
-gaps or a briefing.
+where in the same words. **Use no other reader,** as the warnings above say. A bad route or a repeated
+airport is read, and is refused when you ask for gaps or a briefing.
 
 You can also build a plan in code:
 
@@ -165,6 +182,81 @@ Building a `Position` or `Limits` from a number that's out of range panics, and 
 that doesn't end after it begins. So check a number from outside with `Latitude.of`, `Longitude.of`,
 `Positive.of` or `MarginMinutes.of`, and compare a closure's ends. `read_plan` checks them all for you.
 
+## What's proved, and what's only tested
+
+The proofs are about the library. They take each position, distance and arrival time as the program
+works it out, so **the trigonometry is only tested,** and so is counting the time to fly to an airport.
+They leave out the instant of the last waypoint, which needs no airport.
+
+### Proved if the shortcuts hold
+
+These are the rules that matter most, and they're proved **only for a plan on which the search's
+shortcuts hold.**
+- A microsecond of the flight is in a gap just when no airport is usable. That includes the margin, so
+  the airport has to be open at every moment within the margin of the arrival.
+- Adding closures never removes or shortens a gap, and nor does a larger margin. The shortcuts have to
+  hold both before and after the change.
+- A covered stretch's airport is usable at every moment of it, and no usable airport is nearer by over
+  a micrometer.
+
+### The shortcuts
+
+The search doesn't try every airport at every microsecond. It takes four shortcuts, and the code
+states each in a function of the same name, such as `cut_shortcut_holds`. The gaps rest on the first
+two, and choosing the nearest airport rests on all four.
+- **Cut.** It cuts each leg into pieces, and assumes that no limit or closure's edge is crossed twice
+  in one.
+- **Skip.** It skips an airport that's far from a leg, and assumes that it's never in reach.
+- **Turn.** It compares airports in pairs. It assumes that one gains or loses a lead of over a
+  micrometer at most once on each side of where the difference between their distances turns around.
+- **Lead.** If one airport is clearly nearer than another at two moments of a leg, it assumes that the
+  other is never the nearer one between them.
+
+**The shortcuts are only tested,** on random legs and airports all over the globe. Rounding can break
+them in the cases under "On the edge". If it does, the three rules above may say nothing about any part
+of that plan.
+
+### Proved for every plan
+
+- Gaps lie within the flight and are in order. None is empty, and no two touch or overlap. With no
+  airports, the whole flight is a gap.
+- Each leg is the arc between its own two waypoints. Each end of a gap is on the leg that's flown at
+  its time, as far along as that time is, and its distance counts every leg before.
+- Every airport goes into the search with its own place and all of its closures. It's in reach just
+  when its distance meets both limits, give or take a micrometer.
+- Every moment of the flight is in exactly one stretch of a briefing, and the stretches are in order.
+  The uncovered ones make up exactly the briefing's gaps, which have the same times as those of
+  `find_gaps`.
+- A plan fails with a `RouteError` just when it has under two waypoints, times that don't rise, a leg
+  whose ends are opposite, or a leg that's flown at over 10,000 km a second.
+- Any other plan is refused just when two airports have the same name or the same position. The failure
+  holds the first repeat, the earliest entry that it repeats, and what they share. `brief` refuses the
+  same plans as `find_gaps`, with the same type of failure and the same repeat.
+- `read_plan` never panics, whatever it's given. No other proof rules out a panic.
+
+Two things are checked as the program runs, and aren't proved. One is that each number in a plan is in
+range, and that each closure ends after it begins. The command and `read_plan` refuse a plan that breaks
+that. The other is that no stretch of a briefing is empty, and the program would panic if one were.
+
+### Only tested
+
+- Gaps are compared with worked cases, and with a separate model on random plans, to the microsecond.
+  Those plans have up to 30 legs, with holds, poles, margins and waypoints a hair apart.
+- The rest of a briefing is compared in the same ways. That covers why a stretch is uncovered and which
+  airport it names, ties, equal-time points, longest diversions, windows, and that two stretches in a
+  row differ. A briefing's names, positions and distances along the route are tested only by examples.
+- Random plans are turned around the globe, to test that the antimeridian changes nothing.
+- Every airport is closed outside its windows, to test that no gap appears or grows. That's tested even
+  where rounding decides, and so is the rule that a closure or a larger margin never shortens a gap.
+- Tests cover what "On the edge" says of legs up to 9,000 nm, and that an uncovered stretch of over 10
+  meters is found however fast it's flown.
+- Tests cover which plans are read, and that the library and the command agree on a mistyped one. They
+  also cover how gaps, briefings and refusals are printed, the exit codes, and which waypoint a refusal
+  names.
+- Plans with extreme numbers and times test that nothing panics, and large ones test that a briefing's
+  time grows about as its closures do.
+- A script adds the library to another project, and runs the two programs above there.
+
 ## How it decides
 
 - The Earth is a sphere of radius 6,371.0088 km. Each leg is a great circle, flown at a steady speed.
@@ -180,9 +272,9 @@ that doesn't end after it begins. So check a number from outside with `Latitude.
   a stretch that's missed is never over 10 meters long.
 - **Touching a limit counts as being within it,** give or take a micrometer. So two limits that just
   meet leave no gap, and a route that grazes a limit from outside is covered for that instant.
-- An airport is closed at exactly `from`, and open at exactly `until`. So with a margin, it's closed
-  to an arrival that's exactly the margin before `from`, and open to one that long after `until`. Below,
-  "a closure's edge" means those two arrivals.
+- An airport that's within a micrometer of the nearest is tied with it.
+- An airport is closed to an arrival that's exactly the margin before a closure's `from`, and open to
+  one that's exactly the margin after its `until`. "A closure's edge" means those two arrivals.
 
 ### On the edge
 
@@ -201,7 +293,7 @@ That's for legs of up to 9,000 nm. Between ends that are nearly opposite, the la
 coordinate moves the middle of the leg farther: by about a micrometer if they're 6 nm from opposite,
 and by millimeters if they're a meter from it.
 
-### Speed
+## Speed
 
 A plan with 10,000 legs and 40,000 airports takes about a second if few airports are in reach at
 once. With a reach of 1,200 nm, such plans have taken from 4 to 12 seconds.
@@ -214,81 +306,20 @@ meters of all the others.
 A briefing's time grows about as the number of closures does. With 100,000 of them, and 200,001
 stretches, it takes about 3 seconds.
 
-## What's proved, and what's only tested
+## Working on the code
 
-The proofs are about the library. They take each position, distance and arrival time as the program
-works it out. **That those are the true ones is only tested,** and so is counting the time to fly to an
-airport. They leave out the instant of the last waypoint, which needs no airport.
+Start at src/coverage.stet, which has the library's three calls. Each file begins by saying what it's
+for.
 
-Proved of `read_plan`: it never panics, whatever it's given. No other proof rules out a panic.
+| Files in src | What they do |
+|-|-|
+| limits, airports, route, repeats | They hold the parts of a plan, and refuse a bad route or a repeat. |
+| diversion, search | They find when one airport is usable on one leg, and then do so for all of them. |
+| segments, nearest, roster | They choose a status and an airport for each moment. |
+| briefing, schedule | They work out each stretch's figures. |
+| spans, sphere | They do the arithmetic of times and places. |
+| theorems | It proves the rules that compare one answer with another. |
+| main, report | They are the command. |
 
-Proved of `find_gaps`:
-- Gaps lie within the flight and are in order. None is empty, and no two touch or overlap.
-- With no airports, the whole flight is a gap.
-- A route is refused just when it has under two waypoints, times that don't rise, a leg whose ends
-  are opposite, or a leg that's flown at over 10,000 km a second. The failure is a `RouteError`.
-- A plan whose route is accepted is refused just when two airports have the same name or the same
-  position. The failure holds the first entry that's a repeat, the earliest one that it repeats, and
-  what they share.
-- Each leg is the arc between its own two waypoints. Each end of a gap is on the leg that's flown at
-  its time, as far along as that time is, and its distance counts every leg before.
-- Every airport goes into the search with its own place and all of its closures. It's in reach just
-  when its distance meets both limits, give or take a micrometer.
-
-Proved of `brief`:
-- It refuses the same plans as `find_gaps`, with the same type of failure and the same repeat.
-- Every moment of the flight is in exactly one stretch, and the stretches are in order. That none is
-  empty is checked on every call.
-- The uncovered stretches make up exactly the briefing's gaps, which have the same times as those of
-  `find_gaps`. That holds even where rounding decides.
-
-Proved **only if the search's shortcuts are right** for the plan:
-- A microsecond of the flight is in a gap just when no airport is usable. A usable airport is in reach,
-  and is open at every moment within the margin of the arrival.
-- Adding closures never removes or shortens a gap, and nor does a larger margin. The shortcuts have to
-  be right both before and after the change.
-- A covered stretch's airport is usable at every moment of it, and no usable airport is nearer by over
-  a micrometer.
-
-The search doesn't try every airport at every microsecond. It takes these shortcuts:
-- **Cut.** It cuts each leg into pieces, and assumes that no limit or closure's edge is crossed twice in one.
-- **Skip.** It skips an airport that's far from a leg, and assumes that it's never in reach.
-- **Turn.** To find the nearest, it compares airports in pairs. It assumes that one gains or loses a lead of over
-  a micrometer at most once on each side of where the difference between their distances turns around.
-- **Lead.** It skips comparing an airport that's clearly farther than another at two moments of a leg, and
-  assumes that it's never the nearer one between them.
-
-**That the shortcuts are right is only tested, and the program doesn't check them as it runs.**
-Rounding can break them in the cases under "On the edge". If it does, the three proofs that rest on
-them may say nothing about any part of that plan.
-
-Only tested:
-- The shortcuts, on random legs and airports all over the globe.
-- The trigonometry: positions, distances and arrival times. Gaps are compared with worked cases, and
-  on random plans with a separate model, to the microsecond. Those plans have up to 30 legs, holds,
-  waypoints and airports exactly on a pole, and waypoints a hair apart. Half of them have a margin.
-- All that "On the edge" says of legs up to 9,000 nm, on routes that are tilted to random places and
-  headings.
-- That adding a closure or enlarging the margin never removes or shortens a gap, even where rounding
-  decides: on random plans, and where arrivals stay on a tolerance's edge.
-- The rest of a briefing, against worked cases and the model: `closed` or `out_of_reach`, an uncovered
-  stretch's airport, who wins a tie, that two stretches in a row differ, equal-time points, longest
-  diversions, and windows with their margin.
-- The airports' names in a briefing, and its positions and distances along the route, by examples.
-- That a closure outside its airport's windows never makes or lengthens a gap, by closing every
-  airport at all other times: on random plans, and where arrivals stay on a tolerance's edge.
-- That an uncovered stretch of over 10 meters is found, on legs from a microsecond to hours long.
-- That the antimeridian changes nothing, by examples and by turning random plans around the globe.
-- That another project can add the library, run the examples above, handle a plan that can't be read,
-  set a margin, handle a repeated airport, and get a briefing.
-- Which plans are read, and that the library and the command agree: on the example with each field
-  misspelled, null or repeated, and with random bytes lost or changed.
-- That a window's line names the margin that's in it, for random margins.
-- Printing gaps, briefings and refusals, the exit codes, and which waypoint a refusal names.
-- That a briefing's time grows about as its closures do, on random plans of up to four airports.
-- That nothing else panics, on plans whose numbers and times go to the ends of their ranges.
-
-Checked at run time: the ranges of coordinates, limits and the margin, and that a closure ends after it
-begins. The command and `read_plan` refuse a plan that breaks one. A caller of the library who builds
-such a value panics. A briefing also checks that each choice of airport lasts at least a microsecond,
-and would panic if not.
+A change has to pass `stet prove --thorough`, and then `stet test --thorough --scripts`.
+[NOTES.md](NOTES.md) has the rules that must always hold, and some finer points.
