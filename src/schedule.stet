@@ -34,6 +34,7 @@ pub fn Schedule.new(alternate: Alternate) -> Schedule {
   var sorted = copy alternate.closures, outermost = List<Closure>()
   sorted.sort_by_int(closure => closure.from.micros())
   for at, closure in sorted {
+    // A closure that's passed over lies inside one that was kept.
     invariant every done in sorted[..at] { is_inside_any(done, outermost) }
     invariant every kept in outermost { sorted[..at].has(kept) }
 

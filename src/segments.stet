@@ -24,10 +24,13 @@ pub fn divide(flight: Route, alternates: [Alternate], limits: Limits) -> List<Se
 
   var segments = List<Segment>(), start = flight.span.start
   for at, leg in flight.legs {
-    // The segments so far fill the legs before this one, and each picks the nearest usable airport.
     invariant start == if at == 0 { flight.span.start } else { flight.legs[at - 1].span.end }
+
+    // The segments so far fill the legs before this one.
     invariant are_partition_of(segments, Span { start: flight.span.start, end: start })
       and ends_at(segments, start)
+
+    // Each of them is covered just when it can be, and then by the nearest airport.
     invariant all_pick_nearest_usable(segments, flight, alternates, limits)
 
     var rosters = Rosters(leg, alternates, limits)
@@ -48,10 +51,6 @@ pub fn divide(flight: Route, alternates: [Alternate], limits: Limits) -> List<Se
             next, rosters.usable.candidates, leg, alternates, limits, moment,
           )
         }
-      }
-
-      prove every other, each in flight.legs {
-        other == at or each.span.overlap(next.span).is_empty()
       }
 
       start = next.span.end

@@ -80,7 +80,6 @@ pub proof fn covered_stretch_has_the_nearest_usable_airport(
   spec flight = Route(plan.waypoints)
   spec alternates = plan.alternates()
   spec divided = segments.divide(flight, alternates, plan.limits)
-  prove divided[at] == stretch.segment()
   segments.segment_picks_nearest_usable(divided, flight, alternates, plan.limits, at, moment)
   search.found_just_when_usable(leg, alternates, plan.limits, moment)
 }
